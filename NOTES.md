@@ -1,0 +1,20 @@
+# Notes
+
+## Open questions
+- **Should a team share its points?** SPEC.md speaks of a team, but also of "the surveyor's own
+  points". So each surveyor sees only their own, even in a project that has the same name.
+- **Who may join?** SPEC.md doesn't say, so anyone who can reach the service may make an account.
+- **Where is longitude 180° east?** It's the same meridian as 180° west, but wrapping it would move
+  its pixel west. So it's in the last column.
+
+## What must always hold
+1. At every zoom from 0 to 24, my point is in exactly one tile: its global pixel is the tile's
+   number times 256, plus an offset from 0 to 255. Fetching that tile finds it, and no other does.
+2. Moving my point east never moves its pixel west, and moving it north never moves it south.
+3. No coordinate in range overflows the arithmetic, which is all in integers, so every device gets
+   the same pixel.
+4. A point beyond the projection's limit is drawn on the edge row, and isn't refused.
+5. My marker is where the Web Mercator map under it says that it should be.
+6. Nobody else can see, find or delete my points.
+7. A point that I've saved comes back as I sent it, and a retry with its idempotency key doesn't
+   save it twice.
