@@ -1,0 +1,28 @@
+// These tests run the real server beside an empty database, on a simulated network and clock.
+import json
+import keys { FakeKeys }
+import server/db { Schema }
+import server/scenarios { Reply, TestClient, anonymous, as_user }
+import server/test_db
+
+with scenarios
+
+// The test database accepts any client, so its password is empty.
+with Keys, KeyChecks = FakeKeys.with_keys([("DATABASE_URL", "".bytes)])
+
+fn with_server(scene: fn()) { test_db.run(main, database.Migrations.steps, scene) }
+
+// ## Accounts
+
+fn credentials(name: Str) -> Text {
+  json.object().put("name", name).put("password", "{name}'s long password").finish()
+}
+
+test "a surveyor joins under a name that's free" {
+  with_server(() => {
+    joined = anonymous().post("/join", credentials("ann"))
+    expect joined.status() == 200 and not joined.text_at("token").is_empty()
+    expect anonymous().post("/join", credentials("Ann")).status() == 409
+    expect anonymous().post("/join", `{"name":"bo","password":"short"}`).status() == 400
+  })
+}
