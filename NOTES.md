@@ -18,3 +18,10 @@
 6. Nobody else can see, find or delete my points.
 7. A point that I've saved comes back as I sent it, and a retry with its idempotency key doesn't
    save it twice.
+
+## Other rules
+- A point on the line between two pixels belongs to the one east or south of it.
+- The last latitude on the map is 85.0511287°, north or south. Those beyond it are clamped.
+- The fixed-point arithmetic defines the pixel. A latitude less than a billionth of a pixel past a
+  row's edge at zoom 24 may stay in the row nearer the equator, as 68.6350268°, 73.9736167° and
+  76.3168124° do.

@@ -99,6 +99,16 @@ pub proof fn distance_never_shrinks(near: Angle, far: Angle) {
   scaled_grows(terms_from(0, scaled(a, a)), a, terms_from(0, scaled(b, b)), b)
 }
 
+const max_distance: u64 = distance(max_angle)
+
+// The map's edge is half of its height from the equator.
+pub proof fn stays_on_map(angle: Angle) {
+  claim distance(angle) < 1 << (distance_bits - 1)
+
+  distance_never_shrinks(angle, max_angle)
+  prove distance(max_angle) == max_distance
+}
+
 // `distance` on unbounded integers, where nothing can overflow.
 spec fn series(angle: Int) -> Int {
   t = angle * (1 << 64) / right_angle
