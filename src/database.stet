@@ -14,5 +14,19 @@ pub Migrations is db.Schema {
     members_sql.create_table,
     session_sql.create_table,
     idempotency_sql.create_table,
+    db.step(
+      "create_point",
+      """
+        create table point (
+          id bigserial primary key,
+          surveyor_id text not null references st_member on delete cascade,
+          latitude_e7 integer not null check (latitude_e7 between -900000000 and 900000000),
+          longitude_e7 integer not null check (longitude_e7 between -1800000000 and 1800000000),
+          project text not null,
+          date date not null,
+          name text not null,
+          unique (surveyor_id, id))
+        """,
+    ),
   ]
 }

@@ -12,9 +12,11 @@ import server/session
 import server/session_sql
 import ./accounts
 import ./database
+import ./points
 
 fn add_routes(edit router: http.Router<Text>) {
   accounts.add_routes(edit router)
+  points.add_routes(edit router)
   router.health("/healthz", () => true)
 }
 

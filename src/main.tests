@@ -1,8 +1,9 @@
 // These tests run the real server beside an empty database, on a simulated network and clock.
-import json
+import json { Json }
 import keys { FakeKeys }
+import server/access_test { Customer }
 import server/db { Schema }
-import server/scenarios { Reply, TestClient, anonymous, as_user }
+import server/scenarios { Reply, TestClient, anonymous, as_user, kill, start }
 import server/test_db
 
 with scenarios
@@ -43,4 +44,109 @@ test "signing in needs the password, and signing out ends just that session" {
     expect phone.post("/logout", "").status() == 401
     expect laptop.post("/logout", "").status() == 204
   })
+}
+
+// ## Points
+
+// The body of a POST /points. Its types are loose, so that tests can send what's out of range.
+data Sent is Json {
+  latitude_e7: Int = 515_007_292,
+  longitude_e7: Int = -1_246_254,
+  project: Text = "Thames",
+  date: Text = "2027-02-01",
+  name: Text = "",
+}
+
+fn post(surveyor: TestClient, point: Sent) -> Reply { surveyor.post("/points", json.encode(point)) }
+
+fn save(surveyor: TestClient, point: Sent = Sent {}) -> Int { post(surveyor, point).int_at("id") }
+
+fn stored_points() -> Int { test_db.rows("select id from point").size }
+
+test "a point comes back as it was sent, even after a restart, until it's deleted" {
+  with_server(() => {
+    ann = join("ann")
+    sent = Sent { name: `Pier "7" — 東` }
+    id = save(ann, sent)
+    kill()
+    start([])
+    expect json.decode<Sent>(ann.get("/points/{id}").body) == sent
+    expect ann.delete("/points/{id}").status() == 204
+    expect ann.get("/points/{id}").status() == 404 and ann.delete("/points/{id}").status() == 404
+  })
+}
+
+test "the ends of each range are saved" {
+  with_server(() => {
+    ann = join("ann")
+    longest = "é".repeat(200)
+    for sent in [
+      Sent { latitude_e7: 900_000_000, longitude_e7: 1_800_000_000, date: "9999-12-31" },
+      Sent { latitude_e7: -900_000_000, longitude_e7: -1_800_000_000, date: "0001-01-01" },
+      Sent { project: longest, name: longest },
+    ] {
+      expect json.decode<Sent>(ann.get("/points/{save(ann, sent)}").body) == sent
+    }
+  })
+}
+
+test "a point that's out of range or incomplete is refused" {
+  with_server(() => {
+    ann = join("ann")
+    for sent in [
+      Sent { latitude_e7: 900_000_001 },
+      Sent { latitude_e7: -900_000_001 },
+      Sent { longitude_e7: 1_800_000_001 },
+      Sent { longitude_e7: -1_800_000_001 },
+      Sent { project: "" },
+      Sent { project: "a".repeat(201) },
+      Sent { name: "a".repeat(201) },
+      Sent { name: "a\0b" },
+      Sent { date: "2027-02-29" },
+      Sent { date: "0000-01-01" },
+    ] {
+      expect post(ann, sent).status() == 400
+    }
+
+    in_degrees = json.encode(Sent {}).replace("515007292", "51.5007292")
+    expect ann.post("/points", in_degrees).status() == 400
+    expect ann.post("/points", `{"project":"Thames","date":"2027-02-01"}`).status() == 400
+    expect stored_points() == 0
+  })
+}
+
+test "only its surveyor can see or delete a point" {
+  with_server(() => {
+    (ann, bo) = (join("ann"), join("bo"))
+    path = "/points/{save(ann)}"
+    expect bo.get(path).status() == 404 and bo.delete(path).status() == 404
+    expect anonymous().get(path).status() == 401 and post(anonymous(), Sent {}).status() == 401
+    expect log_in("ann").get(path).status() == 200
+  })
+}
+
+test "a retry doesn't save a point twice, even if a reply is lost" {
+  with_server(() => {
+    ann = join("ann").with_header("idempotency-key", "k")
+    _ = simulate(only: [:lost_reply], () => post(ann, Sent {}))
+    expect post(ann, Sent {}).status() == 201
+    expect stored_points() == 1
+  })
+}
+
+// ## Every route
+
+fn set_up_surveyor(name: Str) -> Customer {
+  (surveyor, spare) = (join(name), log_in(name))
+  for n in 0..2 {
+    _ = save(surveyor, Sent { project: "{name}'s project", name: "{name} {n}" })
+  }
+
+  Customer { people: [surveyor, spare] }
+}
+
+// This finds each route by itself, and fails if one surveyor can see or change another's data.
+test "each route keeps surveyors apart" {
+  set_time_limit(5m)
+  access_test.run(with_server, set_up_surveyor)
 }

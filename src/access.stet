@@ -1,0 +1,23 @@
+// Which rows a caller may reach. A statement takes each table from one of these functions, and the
+// library adds the owner's condition, so a handler can't forget it.
+
+import sql
+import server/http { SignedIn }
+import server/row_ids
+import server/tables
+
+pub type Surveyor = SignedIn<Text>
+
+pub type Points {}
+
+Points is tables.OfMember {
+  name = "point"
+  member_column = "surveyor_id"
+}
+
+pub Points is row_ids.Table {
+  Key = Int
+  fn column() -> row_ids.Column { Points.whole().ids_in("id") }
+}
+
+pub fn own_points(surveyor: Surveyor) -> sql.Writable<Points> { Points.writable(surveyor.owner()) }
