@@ -25,3 +25,4 @@
 - The fixed-point arithmetic defines the pixel. A latitude less than a billionth of a pixel past a
   row's edge at zoom 24 may stay in the row nearer the equator, as 68.6350268°, 73.9736167° and
   76.3168124° do.
+- A point's tags come back sorted by their bytes, with repeats removed.

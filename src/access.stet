@@ -20,4 +20,14 @@ pub Points is row_ids.Table {
   fn column() -> row_ids.Column { Points.whole().ids_in("id") }
 }
 
+pub type Tags {}
+
+Tags is tables.OfMember {
+  name = "tag"
+  member_column = "surveyor_id"
+  refers_to = [tables.by<Points>("point_id")]
+}
+
 pub fn own_points(surveyor: Surveyor) -> sql.Writable<Points> { Points.writable(surveyor.owner()) }
+
+pub fn own_tags(surveyor: Surveyor) -> sql.Writable<Tags> { Tags.writable(surveyor.owner()) }

@@ -28,5 +28,16 @@ pub Migrations is db.Schema {
           unique (surveyor_id, id))
         """,
     ),
+    db.step(
+      "create_tag",
+      """
+        create table tag (
+          surveyor_id text not null,
+          point_id bigint not null,
+          name text not null,
+          primary key (surveyor_id, point_id, name),
+          foreign key (surveyor_id, point_id) references point (surveyor_id, id) on delete cascade)
+        """,
+    ),
   ]
 }

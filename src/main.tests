@@ -55,6 +55,7 @@ data Sent is Json {
   project: Text = "Thames",
   date: Text = "2027-02-01",
   name: Text = "",
+  tags: List<Text> = [],
 }
 
 fn post(surveyor: TestClient, point: Sent) -> Reply { surveyor.post("/points", json.encode(point)) }
@@ -66,7 +67,7 @@ fn stored_points() -> Int { test_db.rows("select id from point").size }
 test "a point comes back as it was sent, even after a restart, until it's deleted" {
   with_server(() => {
     ann = join("ann")
-    sent = Sent { name: `Pier "7" — 東` }
+    sent = Sent { name: `Pier "7" — 東`, tags: ["Pier", "a,b", "tidal"] }
     id = save(ann, sent)
     kill()
     start([])
@@ -83,7 +84,7 @@ test "the ends of each range are saved" {
     for sent in [
       Sent { latitude_e7: 900_000_000, longitude_e7: 1_800_000_000, date: "9999-12-31" },
       Sent { latitude_e7: -900_000_000, longitude_e7: -1_800_000_000, date: "0001-01-01" },
-      Sent { project: longest, name: longest },
+      Sent { project: longest, name: longest, tags: List.filled_by(50, n => "é".repeat(51 + n)) },
     ] {
       expect json.decode<Sent>(ann.get("/points/{save(ann, sent)}").body) == sent
     }
@@ -102,6 +103,10 @@ test "a point that's out of range or incomplete is refused" {
       Sent { project: "a".repeat(201) },
       Sent { name: "a".repeat(201) },
       Sent { name: "a\0b" },
+      Sent { tags: [""] },
+      Sent { tags: ["a".repeat(101)] },
+      Sent { tags: ["a\0b"] },
+      Sent { tags: List.filled_by(51, n => "{n}") },
       Sent { date: "2027-02-29" },
       Sent { date: "0000-01-01" },
     ] {
@@ -112,6 +117,17 @@ test "a point that's out of range or incomplete is refused" {
     expect ann.post("/points", in_degrees).status() == 400
     expect ann.post("/points", `{"project":"Thames","date":"2027-02-01"}`).status() == 400
     expect stored_points() == 0
+  })
+}
+
+test "a point's tags are sorted, have no repeats, and are deleted with it" {
+  with_server(() => {
+    ann = join("ann")
+    saved = post(ann, Sent { tags: ["wall", "bridge", "wall"] })
+    path = "/points/{saved.int_at("id")}"
+    expect saved.json_at("tags") == `["bridge","wall"]` and ann.get(path).body == saved.body
+    _ = ann.delete(path)
+    expect test_db.rows("select name from tag").is_empty()
   })
 }
 
@@ -139,7 +155,7 @@ test "a retry doesn't save a point twice, even if a reply is lost" {
 fn set_up_surveyor(name: Str) -> Customer {
   (surveyor, spare) = (join(name), log_in(name))
   for n in 0..2 {
-    _ = save(surveyor, Sent { project: "{name}'s project", name: "{name} {n}" })
+    _ = save(surveyor, Sent { project: "{name}'s project", name: "{name} {n}", tags: [name] })
   }
 
   Customer { people: [surveyor, spare] }

@@ -19,6 +19,8 @@ pub fn add_routes(edit router: http.Router<Text>) {
 
 type ProjectName = Text where 1 <= it.char_count() <= 200
 type PointName = Text where it.char_count() <= 200
+type TagName = Text where 1 <= it.char_count() <= 100
+type TagNames = List<TagName> where it.size <= 50
 
 data NewPoint is Json {
   latitude_e7: Latitude,
@@ -26,30 +28,55 @@ data NewPoint is Json {
   project: ProjectName,
   date: Date,
   name: PointName = "",
+  tags: TagNames = [],
 }
 
-data Point is Json, Row {
+pub data Point is Json {
   id: Id<Points>,
   latitude_e7: Latitude,
   longitude_e7: Longitude,
   project: Text,
   date: Date,
   name: Text,
+  tags: List<Text> = [],
 }
 
+pub Point is Row { skip tags }  // They have a table of their own, so that a search can use them.
+pub Point is row_ids.Searchable
+
+data Tag is Row { point_id: Id<Points>, name: Text }
+
 fn save_point(surveyor: Surveyor, edit tx: Tx, new: NewPoint) -> Created<Point> {
-  Created(row.required(tx.execute_one<Point>("""
+  var point = row.required(tx.execute_one<Point>("""
     insert into {access.own_points(surveyor)} (latitude_e7, longitude_e7, project, date, name)
     values ({new.latitude_e7}, {new.longitude_e7}, {new.project}, {new.date}, {new.name})
     returning *
-    """)))
+    """))
+
+  point.tags = new.tags.map(tag => Text(tag)).sorted()
+  point.tags.dedup()
+  tags = point.tags.map(name => Tag { point_id: point.id, name })
+  _ = tx.insert_all(access.own_tags(surveyor), tags)
+  Created(point)
 }
 
 // Here and below, someone else's point gets 404, as if it didn't exist.
 fn show_point(surveyor: Surveyor, edit tx: Tx, id: Id<Points>) -> Point {
-  error.found(tx.find<Point>(access.own_points(surveyor), id))
+  var found = [error.found(tx.find<Point>(access.own_points(surveyor), id))]
+  read_tags(surveyor, edit tx, edit found)
+  found[0]
 }
 
 fn delete_point(surveyor: Surveyor, edit tx: Tx, id: Id<Points>) {
   tx.must_change("delete from {access.own_points(surveyor)} where id = {id}")
+}
+
+// Fills in the tags of points that were read from their rows, with one statement for all of them.
+pub fn read_tags(surveyor: Surveyor, edit tx: Tx, edit points: [Point]) {
+  ids = points.map(point => point.id)
+  tags = tx.all<Tag>("select * from {access.own_tags(surveyor)} where point_id = any({ids})")
+
+  var names = Map<Id<Points>, List<Text>>()
+  for tag in take tags { names.get_or_insert(tag.point_id, []).push(tag.name) }
+  for edit point in points { point.tags = (names.swap_remove(point.id) else []).sorted() }
 }
