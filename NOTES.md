@@ -26,3 +26,4 @@
   row's edge at zoom 24 may stay in the row nearer the equator, as 68.6350268°, 73.9736167° and
   76.3168124° do.
 - A point's tags come back sorted by their bytes, with repeats removed.
+- A surveyor may keep 1,000,000 points. One more gets 409 `too_many_points`, until they delete some.

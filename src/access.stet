@@ -28,6 +28,15 @@ Tags is tables.OfMember {
   refers_to = [tables.by<Points>("point_id")]
 }
 
+pub type Usage {}
+
+Usage is tables.OfMember {
+  name = "usage"
+  member_column = "surveyor_id"
+}
+
 pub fn own_points(surveyor: Surveyor) -> sql.Writable<Points> { Points.writable(surveyor.owner()) }
 
 pub fn own_tags(surveyor: Surveyor) -> sql.Writable<Tags> { Tags.writable(surveyor.owner()) }
+
+pub fn own_usage(surveyor: Surveyor) -> sql.Writable<Usage> { Usage.writable(surveyor.owner()) }

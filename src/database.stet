@@ -39,5 +39,13 @@ pub Migrations is db.Schema {
           foreign key (surveyor_id, point_id) references point (surveyor_id, id) on delete cascade)
         """,
     ),
+    db.step(
+      "create_usage",
+      """
+        create table usage (
+          surveyor_id text primary key references st_member on delete cascade,
+          points integer not null check (points >= 0))
+        """,
+    ),
   ]
 }

@@ -32,6 +32,7 @@ fn main() {
   http_config = http.Config { max_body: 65_536 }
   http_config.validate(host)
 
+  // The one rule that spans rows is the quota, which takes its own lock.
   var opened = db.open_from_settings(db.all_read_committed())
   opened.migrate<database.Migrations>()
 

@@ -1,9 +1,10 @@
 // These tests run the real server beside an empty database, on a simulated network and clock.
 import json { Json }
 import keys { FakeKeys }
+import tasks
 import server/access_test { Customer }
 import server/db { Schema }
-import server/scenarios { Reply, TestClient, anonymous, as_user, kill, start }
+import server/scenarios { Reply, TestClient, anonymous, as_user, becomes_true, kill, start }
 import server/test_db
 
 with scenarios
@@ -147,6 +148,42 @@ test "a retry doesn't save a point twice, even if a reply is lost" {
     _ = simulate(only: [:lost_reply], () => post(ann, Sent {}))
     expect post(ann, Sent {}).status() == 201
     expect stored_points() == 1
+  })
+}
+
+// ## The quota
+
+fn counted_points() -> Text? { test_db.rows("select sum(points) from usage")[0][0] }
+
+test "saves at the same moment can't pass the quota, and a delete makes room" {
+  with_server(() => {
+    ann = join("ann")
+    first = save(ann)
+    with db.Pool = db.new_pool(), db.Db = test_db.of_scene() {
+      db.transaction(tx => tx.execute("update usage set points = 999998"))
+    }
+
+    replies = tasks.map_index(5, _ => post(ann, Sent {}))
+    expect replies.map(reply => reply.status()).sorted() == [201, 201, 409, 409, 409]
+    expect post(ann, Sent {}).contains("too_many_points") and stored_points() == 3
+    expect post(join("bo"), Sent {}).status() == 201
+
+    deletes = tasks.map_index(3, _ => ann.delete("/points/{first}").status())
+    expect deletes.sorted() == [204, 404, 404]
+    expect post(ann, Sent {}).status() == 201
+    expect post(ann, Sent {}).status() == 409
+  })
+}
+
+test "a point, its tags and its count are saved together, whatever fails" {
+  set_time_limit(5m)
+  with_server(() => {
+    ann = join("ann").with_header("idempotency-key", "k")
+    sent = Sent { tags: ["bridge", "wall"] }
+    _ = simulate(() => post(ann, sent))
+    expect becomes_true(5m, () => post(ann, sent).end is :status(201))
+    expect stored_points() == 1 and counted_points() == "1"
+    expect test_db.rows("select name from tag").size == 2
   })
 }
 

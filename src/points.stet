@@ -10,6 +10,7 @@ import server/row_ids { Id }
 import server/verbs { Verbs }
 import ./access { Points, Surveyor }
 import ./projection { Latitude, Longitude }
+import ./quota
 
 pub fn add_routes(edit router: http.Router<Text>) {
   router.change("POST /points", save_point)
@@ -47,6 +48,7 @@ pub Point is row_ids.Searchable
 data Tag is Row { point_id: Id<Points>, name: Text }
 
 fn save_point(surveyor: Surveyor, edit tx: Tx, new: NewPoint) -> Created<Point> {
+  quota.count_added(surveyor, edit tx)
   var point = row.required(tx.execute_one<Point>("""
     insert into {access.own_points(surveyor)} (latitude_e7, longitude_e7, project, date, name)
     values ({new.latitude_e7}, {new.longitude_e7}, {new.project}, {new.date}, {new.name})
@@ -69,6 +71,7 @@ fn show_point(surveyor: Surveyor, edit tx: Tx, id: Id<Points>) -> Point {
 
 fn delete_point(surveyor: Surveyor, edit tx: Tx, id: Id<Points>) {
   tx.must_change("delete from {access.own_points(surveyor)} where id = {id}")
+  quota.count_deleted(surveyor, edit tx)
 }
 
 // Fills in the tags of points that were read from their rows, with one statement for all of them.
