@@ -47,5 +47,13 @@ pub Migrations is db.Schema {
           points integer not null check (points >= 0))
         """,
     ),
+    db.step(
+      "index_searches",
+      """
+        create index point_by_project on point (surveyor_id, project, id);
+        create index point_by_date on point (surveyor_id, date, id);
+        create index tag_by_name on tag (surveyor_id, name, point_id)
+        """,
+    ),
   ]
 }

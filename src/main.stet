@@ -13,10 +13,12 @@ import server/session_sql
 import ./accounts
 import ./database
 import ./points
+import ./search
 
 fn add_routes(edit router: http.Router<Text>) {
   accounts.add_routes(edit router)
   points.add_routes(edit router)
+  search.add_routes(edit router)
   router.health("/healthz", () => true)
 }
 

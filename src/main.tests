@@ -187,6 +187,104 @@ test "a point, its tags and its count are saved together, whatever fails" {
   })
 }
 
+// ## Searching
+
+data SeenPage is Json { items: List<Sent>, next: Text? }
+
+// Returns the names of the points on every page, in order, as in "a b c".
+fn names_at(surveyor: TestClient, path: Str) -> Text {
+  var names = List<Text>(), after = ""
+  loop {
+    reply = surveyor.get("{path}&after={after}")
+    page = json.try_decode<SeenPage>(reply.body) else panic("not a page: {reply.body}")
+    for item in page.items { names.push(item.name) }
+    after = page.next else return names.join(" ")
+  }
+}
+
+fn search_for(surveyor: TestClient, filter: Str) -> Text {
+  names_at(surveyor, "/points?filter={filter.percent_encode()}")
+}
+
+fn with_a_survey(name: Str) -> TestClient {
+  surveyor = join(name)
+  for point in [
+    Sent { name: "a", project: "Thames", date: "2027-01-31", tags: ["bridge", "stone"] },
+    Sent { name: "b", project: "Thames", date: "2027-02-01", tags: ["wall", "stone"] },
+    Sent { name: "c", project: "Severn", date: "2027-02-01", tags: ["bridge"] },
+    Sent { name: "d", project: "O'Neill 100%", date: "2026-12-25" },
+  ] {
+    _ = save(surveyor, point)
+  }
+
+  surveyor
+}
+
+test "a search finds the surveyor's own points by project, date or tag" {
+  with_server(() => {
+    (ann, _) = (with_a_survey("ann"), with_a_survey("bo"))
+    for (filter, names) in [
+      ("", "a b c d"),
+      (`project = "Thames"`, "a b"),
+      (`project = "thames"`, ""),
+      (`project starts_with "tha"`, "a b"),
+      (`project contains "%"`, "d"),
+      (`project = "O'Neill 100%"`, "d"),
+      (`project = "' or true --"`, ""),
+      ("date = 2027-02-01", "b c"),
+      ("date >= 2027-01-01 and date < 2027-02-01", "a"),
+      (`tags.name = "bridge"`, "a c"),
+      (`tags.name in ("bridge", "stone")`, "a b c"),
+      (`tags.name = "bridge" and tags.name = "stone"`, "a"),
+      (`not tags.name = "stone"`, "c d"),
+      ("not tags.any()", "d"),
+      (`project = "Severn" or tags.name = "wall"`, "b c"),
+      (`project = "Severn" or true`, "a b c d"),
+      ("latitude_e7 < 99999999999", "a b c d"),
+    ] {
+      expect (filter, search_for(ann, filter)) == (filter, names)
+    }
+  })
+}
+
+test "a point that's found by one tag has all of them" {
+  with_server(() => {
+    page = with_a_survey("ann").get("/points?filter={`tags.name = "stone"`.percent_encode()}")
+    expect page.json_at("items.0.tags") == `["bridge","stone"]`
+    expect page.json_at("items.1.tags") == `["stone","wall"]`
+  })
+}
+
+test "pages have each point once, even where the sort order ties" {
+  with_server(() => {
+    ann = with_a_survey("ann")
+    expect ann.get("/points?limit=3").int_at("items.size") == 3
+    for limit in 1..=4 {
+      expect names_at(ann, "/points?limit={limit}&sort=date") == "d a b c"
+      expect names_at(ann, "/points?limit={limit}&sort=-date,project") == "c b a d"
+    }
+  })
+}
+
+test "a search that makes no sense is refused" {
+  with_server(() => {
+    ann = join("ann")
+    for filter in [
+      "project =",
+      `surveyor_id != ""`,
+      `date = "soon"`,
+      "date = 0000-01-01",
+      "tags = 1",
+    ] {
+      expect (filter, ann.get("/points?filter={filter.percent_encode()}").status()) == (filter, 400)
+    }
+
+    for query in ["sort=surveyor_id", "limit=0", "after=nonsense"] {
+      expect (query, ann.get("/points?{query}").status()) == (query, 400)
+    }
+  })
+}
+
 // ## Every route
 
 fn set_up_surveyor(name: Str) -> Customer {
@@ -195,6 +293,7 @@ fn set_up_surveyor(name: Str) -> Customer {
     _ = save(surveyor, Sent { project: "{name}'s project", name: "{name} {n}", tags: [name] })
   }
 
+  _ = names_at(surveyor, "/points?limit=1&sort=date&filter={"tags.any()".percent_encode()}")
   Customer { people: [surveyor, spare] }
 }
 
