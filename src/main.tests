@@ -285,6 +285,35 @@ test "a search that makes no sense is refused" {
   })
 }
 
+// ## Tiles
+
+test "a point says where it's drawn at the zoom that's asked for" {
+  with_server(() => {
+    ann = join("ann")
+    id = save(ann, Sent { latitude_e7: 356_590_699, longitude_e7: 1_397_006_793 })
+    expected = `{"zoom":18,"pixel":{"x":59596526,"y":26431081},`
+      + `"tile":{"x":232798,"y":103246},"offset":{"x":238,"y":105}}`
+    expect ann.get("/points/{id}?zoom=18").json_at("placement") == expected
+    expect ann.get("/points?zoom=18").json_at("items.0.placement") == expected
+    expect not ann.get("/points/{id}").contains("placement")
+
+    for zoom in ["-1", "25", "1.5"] {
+      expect ann.get("/points/{id}?zoom={zoom}").status() == 400
+      expect ann.get("/points?zoom={zoom}").status() == 400
+    }
+  })
+}
+
+test "a point at a pole is saved as it is, and drawn on the edge row" {
+  with_server(() => {
+    ann = join("ann")
+    north = ann.get("/points/{save(ann, Sent { latitude_e7: 900_000_000 })}?zoom=24")
+    south = ann.get("/points/{save(ann, Sent { latitude_e7: -900_000_000 })}?zoom=24")
+    expect north.int_at("latitude_e7") == 900_000_000 and north.int_at("placement.pixel.y") == 0
+    expect south.int_at("placement.pixel.y") == 4_294_967_295
+  })
+}
+
 // ## Every route
 
 fn set_up_surveyor(name: Str) -> Customer {

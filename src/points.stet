@@ -11,6 +11,7 @@ import server/verbs { Verbs }
 import ./access { Points, Surveyor }
 import ./projection { Latitude, Longitude }
 import ./quota
+import ./tiles { Placement, Zoom }
 
 pub fn add_routes(edit router: http.Router<Text>) {
   router.change("POST /points", save_point)
@@ -40,9 +41,11 @@ pub data Point is Json {
   date: Date,
   name: Text,
   tags: List<Text> = [],
+  placement: Placement? = none,  // A request has to name a zoom to get this.
 }
 
-pub Point is Row { skip tags }  // They have a table of their own, so that a search can use them.
+// The skipped fields aren't in a point's row, and `fill_in` adds them.
+pub Point is Row { skip tags, placement }
 pub Point is row_ids.Searchable
 
 data Tag is Row { point_id: Id<Points>, name: Text }
@@ -62,10 +65,12 @@ fn save_point(surveyor: Surveyor, edit tx: Tx, new: NewPoint) -> Created<Point> 
   Created(point)
 }
 
+pub data View is http.Query { zoom: Zoom? = none }
+
 // Here and below, someone else's point gets 404, as if it didn't exist.
-fn show_point(surveyor: Surveyor, edit tx: Tx, id: Id<Points>) -> Point {
+fn show_point(surveyor: Surveyor, edit tx: Tx, id: Id<Points>, view: View) -> Point {
   var found = [error.found(tx.find<Point>(access.own_points(surveyor), id))]
-  read_tags(surveyor, edit tx, edit found)
+  fill_in(surveyor, edit tx, edit found, view.zoom)
   found[0]
 }
 
@@ -74,12 +79,16 @@ fn delete_point(surveyor: Surveyor, edit tx: Tx, id: Id<Points>) {
   quota.count_deleted(surveyor, edit tx)
 }
 
-// Fills in the tags of points that were read from their rows, with one statement for all of them.
-pub fn read_tags(surveyor: Surveyor, edit tx: Tx, edit points: [Point]) {
+// Adds the tags and placements of points that were read from their rows, with one statement.
+pub fn fill_in(surveyor: Surveyor, edit tx: Tx, edit points: [Point], zoom: Zoom?) {
   ids = points.map(point => point.id)
   tags = tx.all<Tag>("select * from {access.own_tags(surveyor)} where point_id = any({ids})")
 
   var names = Map<Id<Points>, List<Text>>()
   for tag in take tags { names.get_or_insert(tag.point_id, []).push(tag.name) }
-  for edit point in points { point.tags = (names.swap_remove(point.id) else []).sorted() }
+
+  for edit point in points {
+    point.tags = (names.swap_remove(point.id) else []).sorted()
+    point.placement = zoom.map(level => tiles.place(point.latitude_e7, point.longitude_e7, level))
+  }
 }

@@ -8,7 +8,7 @@ import server/http
 import server/owned
 import server/verbs { Verbs }
 import ./access { Points, Surveyor }
-import ./points { Point }
+import ./points { Point, View }
 
 pub fn add_routes(edit router: http.Router<Text>) {
   // A short filter can still read all of a surveyor's points, many times over.
@@ -20,7 +20,13 @@ pub type Paging = owned.Wanted<1_000>
 
 pub data Search is http.Query { filter: Text = "", sort: Text = "" }
 
-fn list_points(surveyor: Surveyor, edit tx: Tx, search: Search, paging: Paging) -> Page<Point> {
+fn list_points(
+  surveyor: Surveyor,
+  edit tx: Tx,
+  search: Search,
+  view: View,
+  paging: Paging,
+) -> Page<Point> {
   filter = if search.filter.is_blank() {
     filters.everything()
   } else {
@@ -31,7 +37,7 @@ fn list_points(surveyor: Surveyor, edit tx: Tx, search: Search, paging: Paging) 
   query = db_query.build("points", filter, sort, name => table_for(surveyor, name))
 
   var page = query.page_in<Point>(edit tx, paging.page())
-  points.read_tags(surveyor, edit tx, edit page.items)
+  points.fill_in(surveyor, edit tx, edit page.items, view.zoom)
   page
 }
 
