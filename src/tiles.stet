@@ -6,7 +6,7 @@
 must not panic
 
 import json { Json }
-import ./projection { Latitude, Longitude, WorldCoordinate }
+import ./projection { Latitude, Longitude, WorldCoordinate, WorldPixel }
 
 const max_zoom = 24
 const tile_size = 256
@@ -41,7 +41,46 @@ pub fn place(latitude: Latitude, longitude: Longitude, zoom: Zoom) -> Placement 
 
 fn zoom_out(coordinate: WorldCoordinate, zoom: Zoom) -> Int { coordinate >> (max_zoom - zoom) }
 
+// ## From a tile to its pixels
+
+pub data Tile { zoom: Zoom, x: Int, y: Int } where 0 <= x < 1 << zoom and 0 <= y < 1 << zoom
+
+// Returns none if the map has no such tile.
+pub fn tile_at(zoom: Zoom, x: Int, y: Int) -> Tile? {
+  claim if result is some(tile) { tile.zoom == zoom and tile.x == x and tile.y == y }
+
+  if 0 <= x < 1 << zoom and 0 <= y < 1 << zoom { Tile { zoom, x, y } } else { none }
+}
+
+// A block of zoom 24's pixels, which includes the columns and rows that it names.
+pub data Bounds { west: Int, east: Int, north: Int, south: Int }
+
+pub spec fn Bounds.has(self, pixel: WorldPixel) -> Bool {
+  @west <= pixel.x <= @east and @north <= pixel.y <= @south
+}
+
+pub fn Tile.bounds(self) -> Bounds {
+  size = tile_size << (max_zoom - @zoom)
+  (west, north) = (@x * size, @y * size)
+  Bounds { west, east: west + size - 1, north, south: north + size - 1 }
+}
+
 // ## Proofs
+
+// There are no seams: the tile that a position is placed in is on the map, and can be asked for.
+pub proof fn is_in_some_tile(latitude: Latitude, longitude: Longitude, zoom: Zoom) {
+  claim tile_at(
+    zoom,
+    place(latitude, longitude, zoom).tile.x,
+    place(latitude, longitude, zoom).tile.y,
+  ) is not none
+}
+
+// And there are no overlaps: that tile's bounds have the position, and no other's do.
+pub proof fn is_only_in_its_tile(latitude: Latitude, longitude: Longitude, tile: Tile) {
+  claim tile.bounds().has(projection.project(latitude, longitude))
+    == (place(latitude, longitude, tile.zoom).tile == Pair { x: tile.x, y: tile.y })
+}
 
 pub proof fn east_never_moves_west(
   from: (Latitude, Longitude),

@@ -56,3 +56,18 @@ test "pixels agree with the usual formula from pole to pole" {
     expect is_in_pixel(x, pixel.x) and is_in_pixel(y, pixel.y)
   }
 }
+
+test "the map has 2^zoom tiles each way" {
+  zoom = each(0, 1, 24)
+  last = (1 << zoom) - 1
+  expect tile_at(zoom, 0, last) is not none and tile_at(zoom, last, 0) is not none
+  for (x, y) in [(-1, 0), (0, -1), (last + 1, 0), (0, last + 1)] {
+    expect tile_at(zoom, x, y) is none
+  }
+}
+
+expect Tile { zoom: 0, x: 0, y: 0 }.bounds()
+  == Bounds { west: 0, east: 4_294_967_295, north: 0, south: 4_294_967_295 }
+
+expect Tile { zoom: 24, x: 1, y: 2 }.bounds()
+  == Bounds { west: 256, east: 511, north: 512, south: 767 }
