@@ -55,5 +55,13 @@ pub Migrations is db.Schema {
         create index tag_by_name on tag (surveyor_id, name, point_id)
         """,
     ),
+    // This is the point's pixel at zoom 24, by which a tile finds it.
+    db.step(
+      "add_world_pixel",
+      """
+        alter table point add world_x bigint not null, add world_y bigint not null;
+        create index point_by_pixel on point (surveyor_id, world_x, world_y)
+        """,
+    ),
   ]
 }

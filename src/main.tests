@@ -314,6 +314,75 @@ test "a point at a pole is saved as it is, and drawn on the edge row" {
   })
 }
 
+fn in_tile(surveyor: TestClient, zoom: Int, x: Int, y: Int) -> Text {
+  names_at(surveyor, "/tiles/{zoom}/{x}/{y}/points?limit=2")
+}
+
+test "the map's corners and its middle are each in one tile" {
+  with_server(() => {
+    ann = join("ann")
+    for (name, latitude_e7, longitude_e7) in [
+      ("NW", 900_000_000, -1_800_000_000),
+      ("NE", 900_000_000, 1_800_000_000),
+      ("SW", -900_000_000, -1_800_000_000),
+      ("SE", -900_000_000, 1_800_000_000),
+      ("nw", 1, -1),
+      ("ne", 1, 0),
+      ("sw", 0, -1),
+      ("se", 0, 0),
+    ] {
+      _ = save(ann, Sent { name, latitude_e7, longitude_e7 })
+    }
+
+    expect in_tile(ann, 0, 0, 0) == "NW NE SW SE nw ne sw se"
+    expect in_tile(ann, 1, 0, 0) == "NW nw" and in_tile(ann, 1, 1, 0) == "NE ne"
+    expect in_tile(ann, 1, 0, 1) == "SW sw" and in_tile(ann, 1, 1, 1) == "SE se"
+
+    (half, last) = (1 << 23, (1 << 24) - 1)
+    expect in_tile(ann, 24, 0, 0) == "NW" and in_tile(ann, 24, last, last) == "SE"
+    expect in_tile(ann, 24, half - 1, half - 1) == "nw" and in_tile(ann, 24, half, half) == "se"
+    expect in_tile(join("bo"), 0, 0, 0) == ""
+  })
+}
+
+test "at every zoom, a point is in the tile that it names and in none of the neighbors" {
+  set_time_limit(2m)
+  with_server(() => {
+    ann = join("ann")
+    id = save(ann, Sent { name: "opera", latitude_e7: -338_567_844, longitude_e7: 1_512_152_967 })
+    for zoom in 0..=24 {
+      point = ann.get("/points/{id}?zoom={zoom}")
+      (x, y) = (point.int_at("placement.tile.x"), point.int_at("placement.tile.y"))
+      expect ann.get("/tiles/{zoom}/{x}/{y}/points").json_at("items") == "[{point.body}]"
+
+      for (near_x, near_y) in [(x - 1, y), (x + 1, y), (x, y - 1), (x, y + 1)] {
+        reply = ann.get("/tiles/{zoom}/{near_x}/{near_y}/points")
+        is_on_map = 0 <= near_x < 1 << zoom and 0 <= near_y < 1 << zoom
+        if is_on_map { expect reply.json_at("items") == "[]" } else { expect reply.status() == 404 }
+      }
+    }
+  })
+}
+
+test "a search in a tile can narrow it, but can't reach outside it" {
+  with_server(() => {
+    ann = with_a_survey("ann")
+    _ = save(ann, Sent { name: "far", latitude_e7: -1, tags: ["bridge"] })
+    for (filter, names) in [(`tags.name = "bridge"`, "a c"), (`name = "far" or true`, "a b c d")] {
+      expect names_at(ann, "/tiles/1/0/0/points?filter={filter.percent_encode()}") == names
+    }
+  })
+}
+
+test "a tile that isn't on the map isn't found" {
+  with_server(() => {
+    ann = join("ann")
+    for tile in ["25/0/0", "-1/0/0", "0/1/0", "24/0/16777216", "1/x/0", "1/0/9223372036854775807"] {
+      expect (tile, ann.get("/tiles/{tile}/points").status()) == (tile, 404)
+    }
+  })
+}
+
 // ## Every route
 
 fn set_up_surveyor(name: Str) -> Customer {
@@ -323,6 +392,7 @@ fn set_up_surveyor(name: Str) -> Customer {
   }
 
   _ = names_at(surveyor, "/points?limit=1&sort=date&filter={"tags.any()".percent_encode()}")
+  _ = names_at(surveyor, "/tiles/0/0/0/points?limit=1")
   Customer { people: [surveyor, spare] }
 }
 

@@ -52,9 +52,12 @@ data Tag is Row { point_id: Id<Points>, name: Text }
 
 fn save_point(surveyor: Surveyor, edit tx: Tx, new: NewPoint) -> Created<Point> {
   quota.count_added(surveyor, edit tx)
+  world = projection.project(new.latitude_e7, new.longitude_e7)
   var point = row.required(tx.execute_one<Point>("""
-    insert into {access.own_points(surveyor)} (latitude_e7, longitude_e7, project, date, name)
-    values ({new.latitude_e7}, {new.longitude_e7}, {new.project}, {new.date}, {new.name})
+    insert into {access.own_points(surveyor)}
+      (latitude_e7, longitude_e7, world_x, world_y, project, date, name)
+    values ({new.latitude_e7}, {new.longitude_e7}, {world.x}, {world.y},
+      {new.project}, {new.date}, {new.name})
     returning *
     """))
 

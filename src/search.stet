@@ -1,24 +1,29 @@
-// Searching a surveyor's own points, with a filter such as
+// Searching a surveyor's own points, on the whole map or in one tile, with a filter such as
 //
 //     project = "Thames" and date >= 2027-01-01 and tags.name = "bridge"
-import filters
+import error
+import filters { Filter }
 import server/db { Page, Tx }
-import server/db_query
+import server/db_query { Query }
 import server/http
 import server/owned
 import server/verbs { Verbs }
 import ./access { Points, Surveyor }
 import ./points { Point, View }
+import ./tiles { Bounds, Zoom }
 
 pub fn add_routes(edit router: http.Router<Text>) {
   // A short filter can still read all of a surveyor's points, many times over.
-  router.with(http.Options { time_limit: 10s }, group => group.query("GET /points", list_points))
+  router.with(http.Options { time_limit: 10s }, group => {
+    group.query("GET /points", list_points)
+    group.query("GET /tiles/:zoom/:x/:y/points", list_tile)
+  })
 }
 
 // Reads a list's `after` and `limit` from the query string.
-pub type Paging = owned.Wanted<1_000>
+type Paging = owned.Wanted<1_000>
 
-pub data Search is http.Query { filter: Text = "", sort: Text = "" }
+data Search is http.Query { filter: Text = "", sort: Text = "" }
 
 fn list_points(
   surveyor: Surveyor,
@@ -27,22 +32,61 @@ fn list_points(
   view: View,
   paging: Paging,
 ) -> Page<Point> {
-  filter = if search.filter.is_blank() {
-    filters.everything()
-  } else {
-    filters.parse(search.filter)
-  }
+  query = search.to_query(surveyor, filters.everything())
+  read_page(surveyor, edit tx, query, paging, view.zoom)
+}
 
-  sort = filters.parse_sort(search.sort)
-  query = db_query.build("points", filter, sort, name => table_for(surveyor, name))
+fn list_tile(
+  surveyor: Surveyor,
+  edit tx: Tx,
+  zoom: Zoom,
+  x: Int,
+  y: Int,
+  search: Search,
+  paging: Paging,
+) -> Page<Point> {
+  tile = error.found(tiles.tile_at(zoom, x, y))
+  query = search.to_query(surveyor, is_within(tile.bounds()))
+  read_page(surveyor, edit tx, query, paging, zoom)
+}
 
+// This is `Bounds.has`, for the database to test.
+fn is_within(bounds: Bounds) -> Filter {
+  :all_of([
+    filters.compare("world_x", :at_least, :int(bounds.west)),
+    filters.compare("world_x", :at_most, :int(bounds.east)),
+    filters.compare("world_y", :at_least, :int(bounds.north)),
+    filters.compare("world_y", :at_most, :int(bounds.south)),
+  ])
+}
+
+fn read_page(
+  surveyor: Surveyor,
+  edit tx: Tx,
+  query: Query,
+  paging: Paging,
+  zoom: Zoom?,
+) -> Page<Point> {
   var page = query.page_in<Point>(edit tx, paging.page())
-  points.fill_in(surveyor, edit tx, edit page.items, view.zoom)
+  points.fill_in(surveyor, edit tx, edit page.items, zoom)
   page
 }
 
-// Says what a filter may name. The rows are only the surveyor's own, so they need no other rule.
-fn table_for(surveyor: Surveyor, name: Str) -> db_query.Table {
+// Whatever the search says, it only finds points that are the surveyor's and are in `area`.
+fn Search.to_query(self, surveyor: Surveyor, area: Filter) -> Query {
+  from constants
+
+  filter = if @filter.is_blank() { filters.everything() } else { filters.parse(@filter) }
+  db_query.build(
+    "points",
+    filter,
+    filters.parse_sort(@sort),
+    name => table_for(surveyor, area, name),
+  )
+}
+
+// Says what a filter may name.
+fn table_for(surveyor: Surveyor, area: Filter, name: Str) -> db_query.Table {
   from constants
 
   match name {
@@ -55,8 +99,10 @@ fn table_for(surveyor: Surveyor, name: Str) -> db_query.Table {
         db_query.column("project", :text),
         db_query.column("date", :date),
         db_query.column("name", :text),
+        db_query.column("world_x", :int, is_hidden: true),
+        db_query.column("world_y", :int, is_hidden: true),
       ],
-      rule: filters.everything(),
+      rule: area,
       relations: [db_query.relation("tags", "id", "tags", "point_id")],
     )
     "tags" => db_query.table(
