@@ -4,6 +4,7 @@ import keys { FakeKeys }
 import tasks
 import server/access_test { Customer }
 import server/db { Schema }
+import server/request_search
 import server/scenarios { Reply, TestClient, anonymous, as_user, becomes_true, kill, start }
 import server/test_db
 
@@ -400,4 +401,10 @@ fn set_up_surveyor(name: Str) -> Customer {
 test "each route keeps surveyors apart" {
   set_time_limit(5m)
   access_test.run(with_server, set_up_surveyor)
+}
+
+// This sends generated requests, and fails if one panics or gets a 500.
+test "no sequence of requests breaks the server" (seed: request_search.Seed) {
+  set_time_limit(5m)
+  request_search.run(with_server, seed, set_up_surveyor)
 }
