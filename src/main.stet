@@ -10,6 +10,7 @@ import server/db { Db }
 import server/http
 import server/session
 import server/session_sql
+import server/slots
 import ./accounts
 import ./database
 import ./points
@@ -38,9 +39,12 @@ fn main() {
   var opened = db.open_from_settings(db.all_read_committed())
   opened.migrate<database.Migrations>()
 
-  cores.each(config.core_count(port), _ => {
-    with Db = opened, session.Sessions = session_sql.in_db() {
-      http.serve(host, port, http_config, accounts.identify, http.json_errors, add_routes)
-    }
-  })
+  // The cores share one count of each surveyor's running searches.
+  with slots.Slots = slots.SlotTable.new() {
+    cores.each(config.core_count(port), _ => {
+      with Db = opened, session.Sessions = session_sql.in_db() {
+        http.serve(host, port, http_config, accounts.identify, http.json_errors, add_routes)
+      }
+    })
+  }
 }

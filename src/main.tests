@@ -375,6 +375,14 @@ test "a search in a tile can narrow it, but can't reach outside it" {
   })
 }
 
+test "a viewer can ask for a screenful of tiles at once" {
+  with_server(() => {
+    ann = with_a_survey("ann")
+    found = tasks.map_index(64, n => in_tile(ann, 3, n % 8, n / 8))
+    expect found.filter(names => not names.is_empty()) == ["a b c d"]
+  })
+}
+
 test "a tile that isn't on the map isn't found" {
   with_server(() => {
     ann = join("ann")

@@ -3,10 +3,11 @@
 //     project = "Thames" and date >= 2027-01-01 and tags.name = "bridge"
 import error
 import filters { Filter }
-import server/db { Page, Tx }
+import server/db { Page }
 import server/db_query { Query }
 import server/http
 import server/owned
+import server/slots
 import server/verbs { Verbs }
 import ./access { Points, Surveyor }
 import ./points { Point, View }
@@ -15,8 +16,8 @@ import ./tiles { Bounds, Zoom }
 pub fn add_routes(edit router: http.Router<Text>) {
   // A short filter can still read all of a surveyor's points, many times over.
   router.with(http.Options { time_limit: 10s }, group => {
-    group.query("GET /points", list_points)
-    group.query("GET /tiles/:zoom/:x/:y/points", list_tile)
+    group.read("GET /points", list_points)
+    group.read("GET /tiles/:zoom/:x/:y/points", list_tile)
   })
 }
 
@@ -25,20 +26,13 @@ type Paging = owned.Wanted<1_000>
 
 data Search is http.Query { filter: Text = "", sort: Text = "" }
 
-fn list_points(
-  surveyor: Surveyor,
-  edit tx: Tx,
-  search: Search,
-  view: View,
-  paging: Paging,
-) -> Page<Point> {
+fn list_points(surveyor: Surveyor, search: Search, view: View, paging: Paging) -> Page<Point> {
   query = search.to_query(surveyor, filters.everything())
-  read_page(surveyor, edit tx, query, paging, view.zoom)
+  read_page(surveyor, query, paging, view.zoom)
 }
 
 fn list_tile(
   surveyor: Surveyor,
-  edit tx: Tx,
   zoom: Zoom,
   x: Int,
   y: Int,
@@ -47,7 +41,7 @@ fn list_tile(
 ) -> Page<Point> {
   tile = error.found(tiles.tile_at(zoom, x, y))
   query = search.to_query(surveyor, is_within(tile.bounds()))
-  read_page(surveyor, edit tx, query, paging, zoom)
+  read_page(surveyor, query, paging, zoom)
 }
 
 // This is `Bounds.has`, for the database to test.
@@ -60,16 +54,19 @@ fn is_within(bounds: Bounds) -> Filter {
   ])
 }
 
-fn read_page(
-  surveyor: Surveyor,
-  edit tx: Tx,
-  query: Query,
-  paging: Paging,
-  zoom: Zoom?,
-) -> Page<Point> {
-  var page = query.page_in<Point>(edit tx, paging.page())
-  points.fill_in(surveyor, edit tx, edit page.items, zoom)
-  page
+// A search holds a connection to the database, of which there are 16 by default. So each surveyor
+// runs only a few at once, and the rest of theirs wait without one.
+const max_running = 4
+const max_wait = 5s
+
+fn read_page(surveyor: Surveyor, query: Query, paging: Paging, zoom: Zoom?) -> Page<Point> {
+  slots.run_when_free("searches by {surveyor.id}", () => max_running, max_wait, () => {
+    db.snapshot(tx => {
+      var page = query.page_in<Point>(edit tx, paging.page())
+      points.fill_in(surveyor, edit tx, edit page.items, zoom)
+      page
+    })
+  }) else fail error.new(429, code: "busy")
 }
 
 // Whatever the search says, it only finds points that are the surveyor's and are in `area`.
