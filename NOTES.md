@@ -25,6 +25,8 @@
 - The fixed-point arithmetic defines the pixel. A latitude less than a billionth of a pixel past a
   row's edge at zoom 24 may stay in the row nearer the equator, as 68.6350268°, 73.9736167° and
   76.3168124° do.
+- A point is stored with its pixel at zoom 24, by which tiles find it. So a change to the projection
+  needs a migration that works those out again.
 - A point's tags come back sorted by their bytes, with repeats removed.
 - A surveyor may keep 1,000,000 points. One more gets 409 `too_many_points`, until they delete some.
 - A search or a tile's fetch gets 504 after 10 s. Each copy of the server runs four at once for one

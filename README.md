@@ -1,4 +1,79 @@
 # Integer Mercator Tile Service
 
-An HTTP service on Postgres that keeps surveyors' points, and says which map tile and pixel each
-falls on. SPEC.md describes it, and NOTES.md lists its rules.
+An HTTP service that keeps surveyors' points in Postgres, and says which 256-pixel Web Mercator tile
+and which pixel each falls on, at zooms 0 to 24. The projection uses only integers, so every device
+draws a marker on the same pixel. NOTES.md has the open questions and the finer rules.
+
+## Running it
+
+It needs Postgres 14 or later. `stet build` writes the program to tmp/main, which takes its database
+from DATABASE_URL and listens on HOST and PORT (127.0.0.1:8080). Or, to build it and run it on a
+development database:
+
+    stet run
+
+Join, and save a point. Coordinates are in ten-millionths of a degree.
+
+    token=$(curl -s 127.0.0.1:8080/join --json '{"name": "ann", "password": "a long password"}' |
+      sed 's/.*"token":"\([^"]*\)".*/\1/')
+    auth="Authorization: Bearer $token"
+    curl -H "$auth" 127.0.0.1:8080/points --json '{"latitude_e7": 356590699,
+      "longitude_e7": 1397006793, "project": "Shibuya", "date": "2027-01-07", "tags": ["statue"]}'
+
+Search for it, and fetch its tile:
+
+    curl -H "$auth" -G 127.0.0.1:8080/points -d zoom=18 \
+      --data-urlencode 'filter=project = "Shibuya" and date >= 2027-01-01 and tags.name = "statue"'
+    curl -H "$auth" 127.0.0.1:8080/tiles/18/232798/103246/points
+
+Both answer with:
+
+    {"items":[{"id":1,"latitude_e7":356590699,"longitude_e7":1397006793,"project":"Shibuya",
+      "date":"2027-01-07","name":"","tags":["statue"],"placement":{"zoom":18,
+      "pixel":{"x":59596526,"y":26431081},"tile":{"x":232798,"y":103246},"offset":{"x":238,"y":105}}}]}
+
+## Routes
+
+| Route | What it does |
+|-|-|
+| `POST /join`, `POST /login` | Take a `name` and a `password`, and return a `token` |
+| `POST /logout` | Ends that token's session |
+| `POST /points` | Saves a point. Send an `Idempotency-Key` header to make retries safe |
+| `GET /points/:id` | Returns a point, with its `placement` if you give a `zoom` |
+| `DELETE /points/:id` | Deletes a point |
+| `GET /points` | Searches your points, with their placements if you give a `zoom` |
+| `GET /tiles/:zoom/:x/:y/points` | Lists your points in a tile. Tile 0/0 is in the north-west |
+| `GET /healthz` | Says that the server is up |
+
+A point needs `latitude_e7` (±90°), `longitude_e7` (±180°), a `date` and a `project` of up to 200
+characters. It may have a `name` of up to 200, and 50 `tags` of up to 100 each.
+
+Both lists take these:
+- `filter` compares `project`, `date`, `tags.name`, `name`, `id`, `latitude_e7` or `longitude_e7`,
+  by `=`, `!=`, `<`, `<=`, `>`, `>=`, `in (…)`, `contains`, `starts_with` or `like`, joined by
+  `and`, `or` and `not`. To find points that lack a tag, write `not tags.name = "statue"`.
+- `sort` lists fields, as in `-date,project`. By default, points are in the order they were saved.
+- `limit` is a page's size, which is 1,000 at most and by default. Pass a page's `next` as `after`
+  for the one that follows. The last page has no `next`.
+
+## What's proved
+
+For every coordinate in range and every zoom from 0 to 24:
+- The global pixel is the tile's number times 256 plus an offset from 0 to 255, and that tile is on
+  the map. That tile's bounds contain the point, and no other tile's do.
+- Nothing in the projection overflows or panics.
+- Moving east never moves the pixel west, and moving north never moves it south.
+- A latitude beyond ±85.0511287° is on the edge row.
+- Zooming in puts a point on one of the four pixels that its old pixel splits into.
+- At zoom 24, the column is the exact one for the longitude, rounded down. 180° east is in the last.
+
+## What's only tested
+
+- That the row is the true Mercator formula's. It's compared with 60-digit values and with floats.
+- Everything that goes through HTTP or the database: that a reply has the placement that was worked
+  out, that a tile's fetch returns the points within its bounds, and that a search finds the right
+  points.
+- That only a point's surveyor can see or delete it, that it comes back as it was sent, that a retry
+  doesn't save it twice, and that saves at the same moment can't pass the quota.
+
+The ranges of coordinates and zooms are checked at run time, as a request is read.
