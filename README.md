@@ -65,7 +65,7 @@ For every coordinate in range and every zoom from 0 to 24:
 - Moving east never moves the pixel west, and moving north never moves it south.
 - A latitude beyond ±85.0511287° is on the edge row.
 - Zooming in puts a point on one of the four pixels that its old pixel splits into.
-- At zoom 24, the column is the exact one for the longitude, rounded down. 180° east is in the last.
+- The column is the exact one for the longitude, rounded down. 180° east is in the last.
 
 ## What's only tested
 

@@ -25,6 +25,10 @@ pub fn place(latitude: Latitude, longitude: Longitude, zoom: Zoom) -> Placement 
   claim result.pixel.y == result.tile.y * 256 + result.offset.y and 0 <= result.offset.y <= 255
   claim 0 <= result.tile.x < 1 << zoom and 0 <= result.tile.y < 1 << zoom
 
+  // 360° are shared evenly among the columns, and 180° east is in the last.
+  claim result.pixel.x
+    == min((longitude + 1_800_000_000) * (256 << zoom) / 3_600_000_000, (256 << zoom) - 1)
+
   // A latitude beyond the projection's limit is on the edge row.
   claim if latitude > 850_511_287 { result.pixel.y == 0 }
   claim if latitude < -850_511_287 { result.pixel.y == (256 << zoom) - 1 }
