@@ -96,6 +96,8 @@ pub proof fn distance_never_shrinks(near: Angle, far: Angle) {
   (a, b) = (near * (1 << 64) / right_angle, far * (1 << 64) / right_angle)
   scaled_grows(a, a, b, b)
   terms_grow(0, scaled(a, a), scaled(b, b))
+
+  // Both factors of the last product have grown.
   scaled_grows(terms_from(0, scaled(a, a)), a, terms_from(0, scaled(b, b)), b)
 }
 
@@ -131,6 +133,8 @@ proof fn terms_grow(n: Int, small: Int, large: Int) {
 
   if n < coefficients.size {
     terms_grow(n + 1, small, large)
+
+    // The later terms and the square have both grown, and so has their product.
     scaled_grows(terms_from(n + 1, small), small, terms_from(n + 1, large), large)
   }
 }

@@ -53,11 +53,6 @@ fn rows_from_equator(angle: Int) -> Int {
 
 // ## Proofs
 
-pub proof fn columns_keep_order(west: Longitude, east: Longitude) {
-  require west <= east
-  claim column_of(west) <= column_of(east)
-}
-
 pub proof fn rows_keep_order(south: Latitude, north: Latitude) {
   require south <= north
   claim row_of(north) <= row_of(south)

@@ -93,8 +93,6 @@ pub proof fn east_never_moves_west(
 ) {
   require from.1 <= to.1
   claim place(from.0, from.1, zoom).pixel.x <= place(to.0, to.1, zoom).pixel.x
-
-  projection.columns_keep_order(from.1, to.1)
 }
 
 pub proof fn north_never_moves_south(
