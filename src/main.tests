@@ -365,6 +365,23 @@ test "at every zoom, a point is in the tile that it names and in none of the nei
   })
 }
 
+test "a point on a tile's first or last pixel isn't in the next tile too" {
+  (latitude_e7, longitude_e7, x, y, offset) = each(
+    (515_007_687, -1_245_832, 8_382_802, 5_579_349, `{"x":0,"y":0}`),
+    (515_007_554, -1_245_833, 8_382_801, 5_579_349, `{"x":255,"y":255}`),
+  )
+  with_server(() => {
+    ann = join("ann")
+    id = save(ann, Sent { name: "corner", latitude_e7, longitude_e7 })
+    expect ann.get("/points/{id}?zoom=24").json_at("placement.offset") == offset
+    expect in_tile(ann, 24, x, y) == "corner"
+
+    for (near_x, near_y) in [(x - 1, y), (x + 1, y), (x, y - 1), (x, y + 1)] {
+      expect in_tile(ann, 24, near_x, near_y) == ""
+    }
+  })
+}
+
 test "a search in a tile can narrow it, but can't reach outside it" {
   with_server(() => {
     ann = with_a_survey("ann")

@@ -11,7 +11,8 @@ import server/slots
 import server/verbs { Verbs }
 import ./access { Points, Surveyor }
 import ./points { Point, View }
-import ./tiles { Bounds, Zoom }
+import ./projection { Latitude, Longitude, WorldPixel }
+import ./tiles { Pair, Tile, Zoom }
 
 pub fn add_routes(edit router: http.Router<Text>) {
   // A short filter can still read all of a surveyor's points, many times over.
@@ -39,13 +40,22 @@ fn list_tile(
   search: Search,
   paging: Paging,
 ) -> Page<Point> {
+  // The database is asked for the points of the tile that the path names.
+  claim before Search.to_query(_, _, area) {
+    tiles.tile_at(zoom, x, y) is some(named)
+      and every pixel: WorldPixel { verdict(area, pixel) == some(named.bounds().has(pixel)) }
+  }
+
   tile = error.found(tiles.tile_at(zoom, x, y))
-  query = search.to_query(surveyor, is_within(tile.bounds()))
+  query = search.to_query(surveyor, is_in(tile))
   read_page(surveyor, query, paging, zoom)
 }
 
-// This is `Bounds.has`, for the database to test.
-fn is_within(bounds: Bounds) -> Filter {
+// The test that the database makes of each point's stored pixel.
+fn is_in(tile: Tile) -> Filter {
+  claim every pixel: WorldPixel { verdict(result, pixel) == some(tile.bounds().has(pixel)) }
+
+  bounds = tile.bounds()
   :all_of([
     filters.compare("world_x", :at_least, :int(bounds.west)),
     filters.compare("world_x", :at_most, :int(bounds.east)),
@@ -110,4 +120,29 @@ fn table_for(surveyor: Surveyor, area: Filter, name: Str) -> db_query.Table {
     )
     else => panic("no relation leads to another table")
   }
+}
+
+// ## Proofs
+
+// Whether a filter passes the row of a point that's stored with this pixel. It's none if that
+// depends on anything else.
+spec fn verdict(area: Filter, pixel: WorldPixel) -> Bool? {
+  filters.meaning(area, name => stored_value(pixel, name), (_, _) => none)
+}
+
+spec fn stored_value(pixel: WorldPixel, name: filters.Name) -> filters.Value? {
+  if name.levels_up > 0 { return none }
+  match name.text {
+    "world_x" => :int(pixel.x)
+    "world_y" => :int(pixel.y)
+    else => none
+  }
+}
+
+// A point passes the filter of the tile that it's drawn in, and no other tile's.
+pub proof fn only_its_tile_finds_it(latitude: Latitude, longitude: Longitude, tile: Tile) {
+  claim verdict(is_in(tile), projection.project(latitude, longitude))
+    == some(tiles.place(latitude, longitude, tile.zoom).tile == Pair { x: tile.x, y: tile.y })
+
+  tiles.is_only_in_its_tile(latitude, longitude, tile)
 }

@@ -51,6 +51,7 @@ pub data Tile { zoom: Zoom, x: Int, y: Int } where 0 <= x < 1 << zoom and 0 <= y
 
 // Returns none if the map has no such tile.
 pub fn tile_at(zoom: Zoom, x: Int, y: Int) -> Tile? {
+  claim (result is not none) == (0 <= x < 1 << zoom and 0 <= y < 1 << zoom)
   claim if result is some(tile) { tile.zoom == zoom and tile.x == x and tile.y == y }
 
   if 0 <= x < 1 << zoom and 0 <= y < 1 << zoom { Tile { zoom, x, y } } else { none }
