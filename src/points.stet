@@ -84,6 +84,12 @@ fn delete_point(surveyor: Surveyor, edit tx: Tx, id: Id<Points>) {
 
 // Adds the tags and placements of points that were read from their rows, with one statement.
 pub fn fill_in(surveyor: Surveyor, edit tx: Tx, edit points: [Point], zoom: Zoom?) {
+  // Each point keeps its coordinates, and gets the placement for them at the zoom that's asked for.
+  claim if succeeds {
+    points.size == (old points).size
+      and every at in 0..points.size { is_placed(points[at], (old points)[at], zoom) }
+  }
+
   ids = points.map(point => point.id)
   tags = tx.all<Tag>("select * from {access.own_tags(surveyor)} where point_id = any({ids})")
 
@@ -93,5 +99,13 @@ pub fn fill_in(surveyor: Surveyor, edit tx: Tx, edit points: [Point], zoom: Zoom
   for edit point in points {
     point.tags = (names.swap_remove(point.id) else []).sorted()
     point.placement = zoom.map(level => tiles.place(point.latitude_e7, point.longitude_e7, level))
+  }
+}
+
+spec fn is_placed(point: Point, stored: Point, zoom: Zoom?) -> Bool {
+  (latitude, longitude) = (stored.latitude_e7, stored.longitude_e7)
+  point.latitude_e7 == latitude and point.longitude_e7 == longitude and match zoom {
+    some(level) => point.placement == some(tiles.place(latitude, longitude, level))
+    none => point.placement is none
   }
 }

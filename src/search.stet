@@ -46,6 +46,9 @@ fn list_tile(
       and every pixel: WorldPixel { verdict(area, pixel) == some(named.bounds().has(pixel)) }
   }
 
+  // They're placed at that tile's zoom.
+  claim before points.fill_in(_, _, _, level) { level == some(zoom) }
+
   tile = error.found(tiles.tile_at(zoom, x, y))
   query = search.to_query(surveyor, is_in(tile))
   read_page(surveyor, query, paging, zoom)
