@@ -63,5 +63,34 @@ pub Migrations is db.Schema {
         create index point_by_pixel on point (surveyor_id, world_x, world_y)
         """,
     ),
+    // A stored pixel has to be the one for the stored coordinates. 2^32 columns to 3,600,000,000
+    // units is 4,194,304 to 3,515,625, so the column is exact. The row is held to the usual formula
+    // in floats, which is allowed a thousandth of a pixel for its rounding.
+    db.step(
+      "check_world_pixel",
+      """
+        alter table point
+          add constraint point_column_fits_longitude check (
+            world_x = least((longitude_e7::bigint + 1800000000) * 4194304 / 3515625, 4294967295)
+          ) not valid,
+          add constraint point_row_fits_latitude check (
+            case
+              when latitude_e7 > 850511287 then world_y = 0
+              when latitude_e7 < -850511287 then world_y = 4294967295
+              when latitude_e7 = 0 then world_y = 2147483648
+              else (0.5 - asinh(tand(latitude_e7 / 1e7::float8)) / 2 / pi()) * 4294967296 - world_y
+                between -0.001 and 1.001
+            end
+          ) not valid
+        """,
+    ),
+    db.step(
+      "validate_world_pixel",
+      """
+        alter table point
+          validate constraint point_column_fits_longitude,
+          validate constraint point_row_fits_latitude
+        """,
+    ),
   ]
 }

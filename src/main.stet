@@ -14,7 +14,16 @@ import server/slots
 import ./accounts
 import ./database
 import ./points
+import ./quota
 import ./search
+
+// Only these write to the database. A new writer of points has to store the right pixel too.
+claim never uses Db.write except [
+  points.insert_point,
+  points.insert_tags,
+  points.delete_point,
+  quota.count_added,
+]
 
 fn add_routes(edit router: http.Router<Text>) {
   accounts.add_routes(edit router)

@@ -1,12 +1,15 @@
 // These tests run the real server beside an empty database, on a simulated network and clock.
+import error
 import json { Json }
 import keys { FakeKeys }
+import sql
 import tasks
 import server/access_test { Customer }
 import server/db { Schema }
 import server/request_search
 import server/scenarios { Reply, TestClient, anonymous, as_user, becomes_true, kill, start }
 import server/test_db
+import ./projection
 
 with scenarios
 
@@ -152,6 +155,62 @@ test "a retry doesn't save a point twice, even if a reply is lost" {
   })
 }
 
+// ## The stored pixel
+
+// Sends a statement straight to the database, as another program or a later route might.
+fn run_sql(statement: sql.Statement) {
+  with db.Pool = db.new_pool(), db.Db = test_db.of_scene() { _ = db.execute(statement) }
+}
+
+// Returns the name of the constraint that refuses the statement, or none if it's accepted.
+fn refused_by(statement: sql.Statement) -> Text? {
+  run_sql(statement) catch error.Error { cause: :constraint(name), .. } { return name }
+  none
+}
+
+test "the database refuses a pixel that isn't the one for the coordinates" {
+  (column, row) = ("point_column_fits_longitude", "point_row_fits_latitude")
+  with_server(() => {
+    ann = join("ann")
+    for latitude_e7 in [515_007_292, 0, 850_511_287, 850_511_288, -850_511_288, -900_000_000] {
+      id = save(ann, Sent { latitude_e7 })
+      for step in [-1, 1] {
+        expect refused_by("update point set world_x = world_x + {step} where id = {id}") == column
+        expect refused_by("update point set world_y = world_y + {step} where id = {id}") == row
+      }
+    }
+
+    // A point can be moved, but only along with its pixel.
+    expect refused_by("update point set longitude_e7 = 1") == column
+    expect refused_by("update point set latitude_e7 = 1") == row
+    run_sql("""
+      update point set latitude_e7 = 0, longitude_e7 = 0, world_x = 2147483648, world_y = 2147483648
+      """)
+    expect ann.get("/tiles/24/8388608/8388608/points").int_at("items.size") == 6
+  })
+}
+
+test "the database accepts the projection's pixels from pole to pole" {
+  // Floats are at their worst near the map's edge. The last three are rounded short (see NOTES.md).
+  var angles: List<Int> = [0, 1, 900_000_000, 686_350_268, 739_736_167, 763_168_124]
+  for angle in 2..900_000_000 by 199_999 { angles.push(angle) }
+  for angle in 850_510_000..850_511_300 { angles.push(angle) }
+
+  latitudes = angles + angles.map(angle => -angle)
+  pixels = latitudes.map(latitude => projection.project(latitude, 2 * latitude))
+  (columns, rows) = (pixels.map(pixel => Int(pixel.x)), pixels.map(pixel => Int(pixel.y)))
+  with_server(() => {
+    _ = join("ann")
+    run_sql("""
+      insert into point (surveyor_id, latitude_e7, longitude_e7, world_x, world_y, project, date, name)
+      select st_member.id, latitude, 2 * latitude, x, y, 'sweep', date '2027-01-07', ''
+      from st_member,
+        unnest({latitudes}::bigint[], {columns}::bigint[], {rows}::bigint[]) sweep (latitude, x, y)
+      """)
+    expect stored_points() == latitudes.size
+  })
+}
+
 // ## The quota
 
 fn counted_points() -> Text? { test_db.rows("select sum(points) from usage")[0][0] }
@@ -160,9 +219,7 @@ test "saves at the same moment can't pass the quota, and a delete makes room" {
   with_server(() => {
     ann = join("ann")
     first = save(ann)
-    with db.Pool = db.new_pool(), db.Db = test_db.of_scene() {
-      db.transaction(tx => tx.execute("update usage set points = 999998"))
-    }
+    run_sql("update usage set points = 999998")
 
     replies = tasks.map_index(5, _ => post(ann, Sent {}))
     expect replies.map(reply => reply.status()).sorted() == [201, 201, 409, 409, 409]

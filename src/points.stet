@@ -9,7 +9,7 @@ import server/row
 import server/row_ids { Id }
 import server/verbs { Verbs }
 import ./access { Points, Surveyor }
-import ./projection { Latitude, Longitude }
+import ./projection { Latitude, Longitude, WorldPixel }
 import ./quota
 import ./tiles { Placement, Zoom }
 
@@ -53,19 +53,30 @@ data Tag is Row { point_id: Id<Points>, name: Text }
 fn save_point(surveyor: Surveyor, edit tx: Tx, new: NewPoint) -> Created<Point> {
   quota.count_added(surveyor, edit tx)
   world = projection.project(new.latitude_e7, new.longitude_e7)
-  var point = row.required(tx.execute_one<Point>("""
+  var point = insert_point(surveyor, edit tx, new, world)
+
+  point.tags = new.tags.map(tag => Text(tag)).sorted()
+  point.tags.dedup()
+  insert_tags(surveyor, edit tx, point)
+  Created(point)
+}
+
+fn insert_point(surveyor: Surveyor, edit tx: Tx, new: NewPoint, world: WorldPixel) -> Point {
+  // A tile finds a point by this pixel, so it has to be the one that the point is drawn on.
+  proved require world == projection.project(new.latitude_e7, new.longitude_e7)
+
+  row.required(tx.execute_one<Point>("""
     insert into {access.own_points(surveyor)}
       (latitude_e7, longitude_e7, world_x, world_y, project, date, name)
     values ({new.latitude_e7}, {new.longitude_e7}, {world.x}, {world.y},
       {new.project}, {new.date}, {new.name})
     returning *
     """))
+}
 
-  point.tags = new.tags.map(tag => Text(tag)).sorted()
-  point.tags.dedup()
+fn insert_tags(surveyor: Surveyor, edit tx: Tx, point: Point) {
   tags = point.tags.map(name => Tag { point_id: point.id, name })
   _ = tx.insert_all(access.own_tags(surveyor), tags)
-  Created(point)
 }
 
 pub data View is http.Query { zoom: Zoom? = none }
