@@ -155,6 +155,31 @@ test "a retry doesn't save a point twice, even if a reply is lost" {
   })
 }
 
+test "retries at the same moment save one point, and all get its reply" {
+  with_server(() => {
+    ann = join("ann").with_header("idempotency-key", "k")
+    replies = tasks.map_index(4, _ => post(ann, Sent { tags: ["wall"] }))
+    expect replies.all(reply => reply.status() == 201 and reply.body == replies[0].body)
+    expect stored_points() == 1 and counted_points() == "1"
+  })
+}
+
+test "a key stands for one point of one surveyor's, even once that's deleted" {
+  with_server(() => {
+    (ann, bo) = (join("ann"), join("bo"))
+    (ann_again, bo_again) =
+      (ann.with_header("idempotency-key", "k"), bo.with_header("idempotency-key", "k"))
+    (hers, his) = (post(ann_again, Sent { name: "a" }), post(bo_again, Sent { name: "b" }))
+    expect hers.text_at("name") == "a" and his.text_at("name") == "b"
+    expect post(ann_again, Sent { name: "other" }).contains("key_reused")
+
+    expect ann.delete("/points/{hers.int_at("id")}").status() == 204
+    expect post(ann_again, Sent { name: "a" }).contains("already_done")
+    expect post(bo_again, Sent { name: "b" }).body == his.body
+    expect stored_points() == 1
+  })
+}
+
 // ## The stored pixel
 
 // Sends a statement straight to the database, as another program or a later route might.
