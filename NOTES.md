@@ -15,7 +15,7 @@
    the same pixel.
 4. A point beyond the projection's limit is drawn on the edge row, and isn't refused.
 5. My marker is where the Web Mercator map under it says that it should be.
-6. Nobody else can see, find or delete my points.
+6. Nobody else can see, find or delete my points, and no reply to them depends on what I've saved.
 7. A point that I've saved comes back as I sent it, and a retry with its idempotency key doesn't
    save it twice.
 
@@ -27,6 +27,10 @@
   76.3168124° do.
 - A point is stored with its pixel at zoom 24, by which tiles find it. So a change to the projection
   needs a migration that works those out again.
+- Each surveyor's ids count up from 1 and are never used again, so two surveyors' points can have
+  the same id. Points that were saved when all ids came from one sequence keep theirs, and their
+  surveyors go on from where that sequence stopped.
+- A retry of a point that has since been deleted gets 409 `already_done`.
 - A point's tags come back sorted by their bytes, with repeats removed.
 - A surveyor may keep 1,000,000 points. One more gets 409 `too_many_points`, until they delete some.
 - A search or a tile's fetch gets 504 after 10 s. Each copy of the server runs four at once for one

@@ -15,9 +15,10 @@ Points is tables.OfMember {
   member_column = "surveyor_id"
 }
 
+// A row_id is unique across surveyors, so it's never shown: its gaps count other people's points.
 pub Points is row_ids.Table {
   Key = Int
-  fn column() -> row_ids.Column { Points.whole().ids_in("id") }
+  fn column() -> row_ids.Column { Points.whole().ids_in("row_id") }
 }
 
 pub type Tags {}

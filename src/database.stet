@@ -92,5 +92,19 @@ pub Migrations is db.Schema {
           validate constraint point_row_fits_latitude
         """,
     ),
+    // Each surveyor numbers their own points, since gaps in one sequence would count other
+    // people's. Those who have saved before go on from the sequence, so a deleted point's id isn't
+    // used again.
+    db.step(
+      "number_points_by_surveyor",
+      """
+        alter table usage add last_id bigint not null default 0;
+        alter table point drop constraint point_pkey, alter id drop default, add row_id bigint;
+        update point set row_id = id;
+        alter table point alter row_id set default nextval('point_id_seq'), add primary key (row_id);
+        alter sequence point_id_seq owned by point.row_id;
+        update usage set last_id = (select last_value from point_id_seq)
+        """,
+    ).block_rollback(),
   ]
 }

@@ -9,6 +9,7 @@ import server/db { Schema }
 import server/request_search
 import server/scenarios { Reply, TestClient, anonymous, as_user, becomes_true, kill, start }
 import server/test_db
+import server/two_worlds
 import ./projection
 
 with scenarios
@@ -146,6 +147,16 @@ test "only its surveyor can see or delete a point" {
   })
 }
 
+test "each surveyor's ids count up from 1, and aren't used again" {
+  with_server(() => {
+    (ann, bo) = (join("ann"), join("bo"))
+    ids = tasks.map_index(6, n => (n % 2, save(if n % 2 == 0 { ann } else { bo })))
+    expect ids.sorted() == [(0, 1), (0, 2), (0, 3), (1, 1), (1, 2), (1, 3)]
+    expect ann.delete("/points/3").status() == 204 and bo.get("/points/3").status() == 200
+    expect save(ann) == 4
+  })
+}
+
 test "a retry doesn't save a point twice, even if a reply is lost" {
   with_server(() => {
     ann = join("ann").with_header("idempotency-key", "k")
@@ -227,8 +238,9 @@ test "the database accepts the projection's pixels from pole to pole" {
   with_server(() => {
     _ = join("ann")
     run_sql("""
-      insert into point (surveyor_id, latitude_e7, longitude_e7, world_x, world_y, project, date, name)
-      select st_member.id, latitude, 2 * latitude, x, y, 'sweep', date '2027-01-07', ''
+      insert into point
+        (surveyor_id, id, latitude_e7, longitude_e7, world_x, world_y, project, date, name)
+      select st_member.id, row_number() over (), latitude, 2 * latitude, x, y, 'sweep', date '2027-01-07', ''
       from st_member,
         unnest({latitudes}::bigint[], {columns}::bigint[], {rows}::bigint[]) sweep (latitude, x, y)
       """)
@@ -491,6 +503,36 @@ test "a tile that isn't on the map isn't found" {
   })
 }
 
+// ## Upgrading
+
+// The first release had these migrations, and took everyone's ids from one sequence. Ann saved
+// point 1 and Bo point 2. Ann then saved and deleted point 3, and Cy has never saved one.
+const first_release = 9
+const first_rows: Sql = """
+  insert into st_member (id, name, login_name, stamp)
+  select name, name, name, '' from unnest(array['ann', 'bo', 'cy']) name;
+  insert into point (id, surveyor_id, latitude_e7, longitude_e7, world_x, world_y, project, date, name)
+  values (1, 'ann', 0, 0, 2147483648, 2147483648, 'Thames', '2027-01-07', ''),
+    (2, 'bo', 515007292, -1246254, 2145996809, 1428314101, 'Thames', '2027-01-07', '');
+  select setval('point_id_seq', 3);
+  insert into tag values ('bo', 2, 'wall');
+  insert into usage values ('ann', 1), ('bo', 1)
+  """
+
+fn rows_as_text(query: Sql) -> List<Text> {
+  test_db.rows(query).map(row => row.map(value => value else "null").join(" "))
+}
+
+test "an upgrade keeps each point's id, and doesn't hand out an old one again" {
+  test_db.run(main, database.Migrations.steps[..first_release], inserts: [first_rows], () => {
+    expect rows_as_text("select surveyor_id, id, row_id from point order by 1")
+      == ["ann 1 1", "bo 2 2"]
+    expect rows_as_text("select * from tag") == ["bo 2 wall"]
+    expect rows_as_text("select * from usage order by 1") == ["ann 1 3", "bo 1 3"]
+    expect save(join("di")) == 1
+  })
+}
+
 // ## Every route
 
 fn set_up_surveyor(name: Str) -> Customer {
@@ -508,6 +550,30 @@ fn set_up_surveyor(name: Str) -> Customer {
 test "each route keeps surveyors apart" {
   set_time_limit(5m)
   access_test.run(with_server, set_up_surveyor)
+}
+
+// This plays the scene with and without Ann's steps, and fails if anything that Bo is sent differs.
+// It asks for a tile by every three numbers in the scene, so the points are at 0°, 0°.
+test "a surveyor's replies are the same whatever another has saved or deleted" {
+  set_time_limit(5m)
+  point = Sent { latitude_e7: 0, longitude_e7: 0 }
+  two_worlds.run(with_server, worlds => {
+    (ann, bo) = (join("ann"), join("bo"))
+    (hers, _) = (save(ann, Sent { ..point, tags: ["tin"] }), save(bo, point))
+    _ = worlds.secretly(owner: ann, outsiders: [bo], () => {
+      expect ann.delete("/points/{hers}").status() == 204
+      _ = save(ann, point)
+      post(ann.with_header("idempotency-key", "k"), Sent { ..point, name: "mine", tags: ["gold"] })
+    })
+
+    _ = post(bo.with_header("idempotency-key", "k"), Sent { ..point, tags: ["wall"] })
+    for filter in [`name = "mine"`, `tags.name in ("gold", "tin")`, "not tags.any()"] {
+      _ = search_for(bo, filter)
+    }
+
+    _ = names_at(bo, "/points?limit=1&sort=-tags.name")
+    _ = names_at(bo, "/tiles/0/0/0/points?limit=1")
+  })
 }
 
 // This sends generated requests, and fails if one panics or gets a 500.

@@ -1,5 +1,6 @@
 // Saving, showing and deleting a surveyor's points.
 import error
+import format { Flat }
 import json { Json }
 import sql { Row }
 import time { Date }
@@ -34,7 +35,7 @@ data NewPoint is Json {
 }
 
 pub data Point is Json {
-  id: Id<Points>,
+  id: Int,  // Each surveyor has their own, which count up from 1.
   latitude_e7: Latitude,
   longitude_e7: Longitude,
   project: Text,
@@ -46,29 +47,41 @@ pub data Point is Json {
 
 // The skipped fields aren't in a point's row, and `fill_in` adds them.
 pub Point is Row { skip tags, placement }
-pub Point is row_ids.Searchable
 
-data Tag is Row { point_id: Id<Points>, name: Text }
+data Tag is Row { point_id: Int, name: Text }
 
-fn save_point(surveyor: Surveyor, edit tx: Tx, new: NewPoint) -> Created<Point> {
-  quota.count_added(surveyor, edit tx)
+// The reply to a save is just the point. By its row_id, a retry is refused once it's been deleted.
+data Saved { point: Flat<Point>, row_id: Id<Points>? = none }
+Saved is Row
+Saved is Json { skip row_id }
+Saved is row_ids.Searchable { skip point }
+
+fn save_point(surveyor: Surveyor, edit tx: Tx, new: NewPoint) -> Created<Saved> {
+  id = quota.count_added(surveyor, edit tx)
   world = projection.project(new.latitude_e7, new.longitude_e7)
-  var point = insert_point(surveyor, edit tx, new, world)
+  var saved = insert_point(surveyor, edit tx, id, new, world)
 
+  edit point = saved.point.value
   point.tags = new.tags.map(tag => Text(tag)).sorted()
   point.tags.dedup()
   insert_tags(surveyor, edit tx, point)
-  Created(point)
+  Created(saved)
 }
 
-fn insert_point(surveyor: Surveyor, edit tx: Tx, new: NewPoint, world: WorldPixel) -> Point {
+fn insert_point(
+  surveyor: Surveyor,
+  edit tx: Tx,
+  id: Int,
+  new: NewPoint,
+  world: WorldPixel,
+) -> Saved {
   // A tile finds a point by this pixel, so it has to be the one that the point is drawn on.
   proved require world == projection.project(new.latitude_e7, new.longitude_e7)
 
-  row.required(tx.execute_one<Point>("""
+  row.required(tx.execute_one<Saved>("""
     insert into {access.own_points(surveyor)}
-      (latitude_e7, longitude_e7, world_x, world_y, project, date, name)
-    values ({new.latitude_e7}, {new.longitude_e7}, {world.x}, {world.y},
+      (id, latitude_e7, longitude_e7, world_x, world_y, project, date, name)
+    values ({id}, {new.latitude_e7}, {new.longitude_e7}, {world.x}, {world.y},
       {new.project}, {new.date}, {new.name})
     returning *
     """))
@@ -81,14 +94,14 @@ fn insert_tags(surveyor: Surveyor, edit tx: Tx, point: Point) {
 
 pub data View is http.Query { zoom: Zoom? = none }
 
-// Here and below, someone else's point gets 404, as if it didn't exist.
-fn show_point(surveyor: Surveyor, edit tx: Tx, id: Id<Points>, view: View) -> Point {
+// Here and below, an id names one of the caller's own points, and never someone else's.
+fn show_point(surveyor: Surveyor, edit tx: Tx, id: Int, view: View) -> Point {
   var found = [error.found(tx.find<Point>(access.own_points(surveyor), id))]
   fill_in(surveyor, edit tx, edit found, view.zoom)
   found[0]
 }
 
-fn delete_point(surveyor: Surveyor, edit tx: Tx, id: Id<Points>) {
+fn delete_point(surveyor: Surveyor, edit tx: Tx, id: Int) {
   tx.must_change("delete from {access.own_points(surveyor)} where id = {id}")
   quota.count_deleted(surveyor, edit tx)
 }
@@ -104,7 +117,7 @@ pub fn fill_in(surveyor: Surveyor, edit tx: Tx, edit points: [Point], zoom: Zoom
   ids = points.map(point => point.id)
   tags = tx.all<Tag>("select * from {access.own_tags(surveyor)} where point_id = any({ids})")
 
-  var names = Map<Id<Points>, List<Text>>()
+  var names = Map<Int, List<Text>>()
   for tag in take tags { names.get_or_insert(tag.point_id, []).push(tag.name) }
 
   for edit point in points {

@@ -8,13 +8,14 @@ import ./access { Surveyor }
 
 const max_points = 1_000_000
 
-// Call this in the transaction that adds a point. Fails with 409 if there's no room for it.
-pub fn count_added(surveyor: Surveyor, edit tx: Tx) {
-  _ = tx.execute_one<Int>("""
-    insert into {access.own_usage(surveyor)} (points) values (1)
-    on conflict (surveyor_id) do update set points = usage.points + 1
+// Call this in the transaction that adds a point. Returns that point's id, which is the surveyor's
+// next. Fails with 409 if there's no room for it.
+pub fn count_added(surveyor: Surveyor, edit tx: Tx) -> Int {
+  tx.execute_one<Int>("""
+    insert into {access.own_usage(surveyor)} (points, last_id) values (1, 1)
+    on conflict (surveyor_id) do update set points = usage.points + 1, last_id = usage.last_id + 1
     where usage.points < {max_points}
-    returning points
+    returning last_id
     """)
     else fail error.conflict("You have as many points as you may keep.", code: "too_many_points")
 }

@@ -13,15 +13,15 @@ token=$(curl -fsS "$URL/join" --json '{"name": "ann", "password": "a long passwo
 # This leaves room for one more. The points are a grid near London, 0.0001° apart, and floats are
 # close enough for their pixels.
 psql -q -v ON_ERROR_STOP=1 "$DATABASE_URL" <<'SQL'
-insert into point (surveyor_id, latitude_e7, longitude_e7, world_x, world_y, project, date, name)
-select st_member.id, latitude, longitude,
+insert into point (surveyor_id, id, latitude_e7, longitude_e7, world_x, world_y, project, date, name)
+select st_member.id, n, latitude, longitude,
   floor((longitude / 3.6e9::float8 + 0.5) * 2 ^ 32),
   floor((0.5 - asinh(tand(latitude / 1e7::float8)) / 2 / pi()) * 2 ^ 32),
   'project ' || n / 10000, date '2024-01-01' + n / 1000, 'point ' || n
 from st_member, generate_series(1, 999999) n,
   lateral (select 515000000 + n / 1000 * 1000 as latitude, 1000 + n % 1000 * 1000 as longitude) grid;
 insert into tag select surveyor_id, id, 'tag ' || id % 500 from point;
-insert into usage select id, 999999 from st_member;
+insert into usage select id, 999999, 999999 from st_member;
 analyze point, tag;
 SQL
 
