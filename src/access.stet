@@ -34,6 +34,7 @@ pub type Usage {}
 Usage is tables.OfMember {
   name = "usage"
   member_column = "surveyor_id"
+  fixed = ["point_count"]  // The database keeps this.
 }
 
 pub fn own_points(surveyor: Surveyor) -> sql.Writable<Points> { Points.writable(surveyor.owner()) }

@@ -106,5 +106,47 @@ pub Migrations is db.Schema {
         update usage set last_id = (select last_value from point_id_seq)
         """,
     ).block_rollback(),
+    // The database keeps the quota's count, so no statement can add or delete a point without it. A
+    // rule that counted the points again would read up to a million at each save. The column has a
+    // new name so that an older build, which did its own counting, can't count a point twice.
+    db.step(
+      "count_points_by_trigger",
+      """
+        alter table usage rename points to point_count;
+        alter table usage alter point_count set default 0,
+          add constraint usage_within_quota check (point_count <= 1000000);
+
+        create function count_points() returns trigger language plpgsql as $$
+        begin
+          if tg_op = 'TRUNCATE' then
+            update usage set point_count = 0;
+          end if;
+          if tg_op in ('DELETE', 'UPDATE') then
+            update usage set point_count = point_count - lost.points
+            from (select surveyor_id, count(*) as points from removed group by surveyor_id) lost
+            where usage.surveyor_id = lost.surveyor_id;
+          end if;
+          if tg_op in ('INSERT', 'UPDATE') then
+            insert into usage (surveyor_id, point_count, last_id)
+            select surveyor_id, count(*), max(id) from added group by surveyor_id
+            on conflict (surveyor_id) do update
+            set point_count = usage.point_count + excluded.point_count,
+              last_id = greatest(usage.last_id, excluded.last_id);
+          end if;
+          return null;
+        end $$;
+
+        create trigger count_inserts after insert on point
+          referencing new table as added execute function count_points();
+        create trigger count_updates after update on point
+          referencing old table as removed new table as added execute function count_points();
+        create trigger count_deletes after delete on point
+          referencing old table as removed execute function count_points();
+        create trigger count_truncates after truncate on point execute function count_points();
+
+        update usage
+        set point_count = (select count(*) from point where point.surveyor_id = usage.surveyor_id)
+        """,
+    ).block_rollback(),
   ]
 }

@@ -22,7 +22,7 @@ claim never uses Db.write except [
   points.insert_point,
   points.insert_tags,
   points.delete_point,
-  quota.count_added,
+  quota.take_next_id,
 ]
 
 fn add_routes(edit router: http.Router<Text>) {

@@ -250,13 +250,13 @@ test "the database accepts the projection's pixels from pole to pole" {
 
 // ## The quota
 
-fn counted_points() -> Text? { test_db.rows("select sum(points) from usage")[0][0] }
+fn counted_points() -> Text? { test_db.rows("select sum(point_count) from usage")[0][0] }
 
 test "saves at the same moment can't pass the quota, and a delete makes room" {
   with_server(() => {
     ann = join("ann")
     first = save(ann)
-    run_sql("update usage set points = 999998")
+    run_sql("update usage set point_count = 999998")
 
     replies = tasks.map_index(5, _ => post(ann, Sent {}))
     expect replies.map(reply => reply.status()).sorted() == [201, 201, 409, 409, 409]
@@ -267,6 +267,71 @@ test "saves at the same moment can't pass the quota, and a delete makes room" {
     expect deletes.sorted() == [204, 404, 404]
     expect post(ann, Sent {}).status() == 201
     expect post(ann, Sent {}).status() == 409
+  })
+}
+
+fn rows_as_text(query: Sql) -> List<Text> {
+  test_db.rows(query).map(row => row.map(value => value else "null").join(" "))
+}
+
+// Lists the surveyors whose count isn't the number of points that they have.
+fn miscounted() -> List<Text> {
+  rows_as_text("""
+    select name from st_member left join usage on surveyor_id = id
+    where coalesce(point_count, 0) <> (select count(*) from point where surveyor_id = st_member.id)
+    """)
+}
+
+fn copy_every_point() -> sql.Statement {
+  """
+    insert into point (surveyor_id, id, latitude_e7, longitude_e7, world_x, world_y, project, date, name)
+    select surveyor_id, id + 10, latitude_e7, longitude_e7, world_x, world_y, project, date, name
+    from point
+    """
+}
+
+test "the count follows the points, whatever statement changes them" {
+  with_server(() => {
+    (ann, bo, _) = (join("ann"), join("bo"), join("cy"))
+    for surveyor in [ann, ann, bo] { _ = save(surveyor) }
+
+    run_sql(copy_every_point())
+    expect miscounted().is_empty() and counted_points() == "6"
+    expect save(ann) == 13
+
+    run_sql(
+      "update point set surveyor_id = (select id from st_member where name = 'cy') where id = 2"
+    )
+    expect miscounted().is_empty() and counted_points() == "7"
+    run_sql("delete from point where id = 1")
+    expect miscounted().is_empty() and counted_points() == "5"
+    run_sql("delete from st_member where name = 'bo'")
+    expect miscounted().is_empty() and counted_points() == "4"
+    run_sql("truncate point cascade")
+    expect miscounted().is_empty() and counted_points() == "0"
+  })
+}
+
+test "the database refuses a point that's over the quota" {
+  with_server(() => {
+    _ = save(join("ann"))
+    run_sql("update usage set point_count = 1000000")
+    expect refused_by(copy_every_point()) == "usage_within_quota"
+  })
+}
+
+test "the count is right after saves and deletes at the same moment" {
+  with_server(() => {
+    surveyors = [join("ann"), join("bo")]
+    for n in 0..4 { _ = save(surveyors[n % 2]) }
+
+    statuses = simulate(only: [], () => tasks.map_index(8, n => {
+      surveyor = surveyors[n % 2]
+      if n < 4 { post(surveyor, Sent {}).status() } else { surveyor.delete("/points/1").status() }
+    }))
+
+    expect statuses.sorted() == [201, 201, 201, 201, 204, 204, 404, 404]
+    expect miscounted().is_empty() and counted_points() == "6"
   })
 }
 
@@ -506,7 +571,8 @@ test "a tile that isn't on the map isn't found" {
 // ## Upgrading
 
 // The first release had these migrations, and took everyone's ids from one sequence. Ann saved
-// point 1 and Bo point 2. Ann then saved and deleted point 3, and Cy has never saved one.
+// point 1 and Bo point 2. Ann then saved and deleted point 3, and Cy has never saved one. Bo's
+// count is wrong, as nothing then prevented.
 const first_release = 9
 const first_rows: Sql = """
   insert into st_member (id, name, login_name, stamp)
@@ -516,14 +582,10 @@ const first_rows: Sql = """
     (2, 'bo', 515007292, -1246254, 2145996809, 1428314101, 'Thames', '2027-01-07', '');
   select setval('point_id_seq', 3);
   insert into tag values ('bo', 2, 'wall');
-  insert into usage values ('ann', 1), ('bo', 1)
+  insert into usage values ('ann', 1), ('bo', 7)
   """
 
-fn rows_as_text(query: Sql) -> List<Text> {
-  test_db.rows(query).map(row => row.map(value => value else "null").join(" "))
-}
-
-test "an upgrade keeps each point's id, and doesn't hand out an old one again" {
+test "an upgrade keeps each point's id, hands out no old one again, and mends the counts" {
   test_db.run(main, database.Migrations.steps[..first_release], inserts: [first_rows], () => {
     expect rows_as_text("select surveyor_id, id, row_id from point order by 1")
       == ["ann 1 1", "bo 2 2"]

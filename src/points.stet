@@ -57,7 +57,7 @@ Saved is Json { skip row_id }
 Saved is row_ids.Searchable { skip point }
 
 fn save_point(surveyor: Surveyor, edit tx: Tx, new: NewPoint) -> Created<Saved> {
-  id = quota.count_added(surveyor, edit tx)
+  id = quota.take_next_id(surveyor, edit tx)
   world = projection.project(new.latitude_e7, new.longitude_e7)
   var saved = insert_point(surveyor, edit tx, id, new, world)
 
@@ -103,7 +103,6 @@ fn show_point(surveyor: Surveyor, edit tx: Tx, id: Int, view: View) -> Point {
 
 fn delete_point(surveyor: Surveyor, edit tx: Tx, id: Int) {
   tx.must_change("delete from {access.own_points(surveyor)} where id = {id}")
-  quota.count_deleted(surveyor, edit tx)
 }
 
 // Adds the tags and placements of points that were read from their rows, with one statement.

@@ -21,7 +21,6 @@ select st_member.id, n, latitude, longitude,
 from st_member, generate_series(1, 999999) n,
   lateral (select 515000000 + n / 1000 * 1000 as latitude, 1000 + n % 1000 * 1000 as longitude) grid;
 insert into tag select surveyor_id, id, 'tag ' || id % 500 from point;
-insert into usage select id, 999999, 999999 from st_member;
 analyze point, tag;
 SQL
 
