@@ -1,5 +1,6 @@
 // These tests run the real server beside an empty database, on a simulated network and clock.
 import error
+import format
 import json { Json }
 import keys { FakeKeys }
 import sql
@@ -11,6 +12,7 @@ import server/scenarios { Reply, TestClient, anonymous, as_user, becomes_true, k
 import server/test_db
 import server/two_worlds
 import ./projection
+import ./tiles { Zoom }
 
 with scenarios
 
@@ -564,6 +566,112 @@ test "a tile that isn't on the map isn't found" {
     ann = join("ann")
     for tile in ["25/0/0", "-1/0/0", "0/1/0", "24/0/16777216", "1/x/0", "1/0/9223372036854775807"] {
       expect (tile, ann.get("/tiles/{tile}/points").status()) == (tile, 404)
+    }
+  })
+}
+
+// ## A plain model
+
+// These pixels at zoom 24 were worked out apart from the server, in Python. The first two are on
+// either side of a tile's corner.
+table Spot | latitude_e7: Int | longitude_e7: Int | x: Int        | y: Int {
+  corner   | 515_007_554      | -1_245_833        | 2_145_997_311 | 1_428_313_599
+  across   | 515_007_553      | -1_245_832        | 2_145_997_312 | 1_428_313_601
+  opera    | -338_567_844     | 1_512_152_967     | 3_951_552_409 | 2_577_203_959
+  pole     | 900_000_000      | 1_800_000_000     | 4_294_967_295 | 0
+}
+
+table Word | spelling: Str {
+  lower    | "pier"
+  upper    | "Wall"
+  accented | "été"
+}
+
+// There are few of each value, so that steps often meet.
+type Person = ann | bo
+type Day = Int where 1 <= it <= 3
+type SmallId = Int where 1 <= it <= 3
+type Words = List<Word> where it.size <= 3
+data Mark { spot: Spot, project: Word, day: Day, tags: Words }
+type Action = add(Person, Mark) | delete(Person, SmallId) | restart
+type Actions = List<Action> where it.size <= 12
+
+data ModelPoint { owner: Person, id: Int, mark: Mark }
+
+fn Mark.sent(self) -> Sent {
+  Sent {
+    latitude_e7: @spot.latitude_e7,
+    longitude_e7: @spot.longitude_e7,
+    project: @project.spelling,
+    date: "2027-02-0{@day}",
+    tags: @tags.map(tag => Text(tag.spelling)),
+  }
+}
+
+data Listed is Json { id: Int, point: format.Flat<Sent> }
+data ListedPage is Json { items: List<Listed> }
+
+fn ModelPoint.listed(self) -> Listed {
+  tags = [Word.upper, :lower, :accented].filter(word => @mark.tags.has(word))  // by their bytes
+  Listed { id: @id, point: format.Flat(Mark { ..@mark, tags }.sent()) }
+}
+
+fn Spot.tile(self, zoom: Zoom) -> Text { "{zoom}/{@x >> (32 - zoom)}/{@y >> (32 - zoom)}" }
+
+fn expect_finds(surveyor: TestClient, path: Str, expected: [ModelPoint]) {
+  found = json.decode<ListedPage>(surveyor.get(path).body).items
+  expect (path, found) == (path, expected.map(point => point.listed()))
+}
+
+fn expect_agreement(surveyor: TestClient, own: [ModelPoint], zoom: Zoom) {
+  expect_finds(surveyor, "/points", own)
+  for spot in Spot.all {
+    inside = own.filter(point => point.mark.spot.tile(zoom) == spot.tile(zoom))
+    expect_finds(surveyor, "/tiles/{spot.tile(zoom)}/points", inside)
+  }
+
+  for word in Word.all {
+    quoted = json.quote(word.spelling).percent_encode()
+    in_project = own.filter(point => point.mark.project == word)
+    expect_finds(surveyor, "/points?filter=project%3D{quoted}", in_project)
+    tagged = own.filter(point => point.mark.tags.has(word))
+    expect_finds(surveyor, "/points?filter=tags.name%3D{quoted}", tagged)
+  }
+
+  later = own.filter(point => point.mark.day >= 2)
+  expect_finds(surveyor, "/points?filter=date%3E%3D2027-02-02", later)
+}
+
+test "the server agrees with a plain list of points" (actions: Actions, zoom: Zoom) {
+  set_time_limit(5m)
+  with_server(() => {
+    surveyors = [join("ann"), join("bo")]
+    var model = List<ModelPoint>(), saves = [0, 0]
+    for action in actions {
+      match action {
+        :add(owner, mark) => {
+          saves[Int(owner)] += 1
+          point = ModelPoint { owner, id: saves[Int(owner)], mark }
+          expect json.decode<Listed>(post(surveyors[Int(owner)], mark.sent()).body)
+            == point.listed()
+          model.push(point)
+        }
+        :delete(owner, id) => {
+          at = model.find_where(point => point.owner == owner and point.id == id)
+          status = surveyors[Int(owner)].delete("/points/{id}").status()
+          expect status == if at is none { 404 } else { 204 }
+          if at is some(found) { _ = model.remove(found) }
+        }
+        :restart => {
+          kill()
+          start([])
+        }
+      }
+    }
+
+    expect miscounted().is_empty()
+    for owner in Person.all {
+      expect_agreement(surveyors[Int(owner)], model.filter(point => point.owner == owner), zoom)
     }
   })
 }
