@@ -8,3 +8,6 @@ limits src/main.stet
   // One file says which rows a statement can reach.
   only src/access may use server/tables
   nobody may use db.unchecked
+
+  // Only joining and signing in are open to a stranger.
+  only src/accounts may use http.Anyone.admit, http.IfSignedIn.admit, http.Visitor.admit
