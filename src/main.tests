@@ -131,9 +131,10 @@ test "a point that's out of range or incomplete is refused" {
 test "a point's tags are sorted, have no repeats, and are deleted with it" {
   with_server(() => {
     ann = join("ann")
-    saved = post(ann, Sent { tags: ["wall", "bridge", "wall"] })
+    saved = post(ann, Sent { tags: ["wall", "été", "bridge", "Weir", "wall"] })
     path = "/points/{saved.int_at("id")}"
-    expect saved.json_at("tags") == `["bridge","wall"]` and ann.get(path).body == saved.body
+    expect saved.json_at("tags") == `["Weir","bridge","wall","été"]`
+    expect ann.get(path).body == saved.body
     _ = ann.delete(path)
     expect test_db.rows("select name from tag").is_empty()
   })
