@@ -18,6 +18,7 @@
 6. Nobody else can see, find or delete my points, and no reply to them depends on what I've saved.
 7. A point that I've saved comes back as I sent it, and a retry with its idempotency key doesn't
    save it twice.
+8. My quota counts the points that I have, and no others.
 
 ## Other rules
 - A point on the line between two pixels belongs to the one east or south of it.
@@ -26,7 +27,7 @@
   row's edge at zoom 24 may stay in the row nearer the equator, as 68.6350268°, 73.9736167° and
   76.3168124° do.
 - A point is stored with its pixel at zoom 24, by which tiles find it. So a change to the projection
-  needs a migration that works those out again.
+  needs a migration that works those out again, and that replaces the constraints on them.
 - Each surveyor's ids count up from 1 and are never used again, so two surveyors' points can have
   the same id. Points that were saved when all ids came from one sequence keep theirs, and their
   surveyors go on from where that sequence stopped.

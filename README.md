@@ -32,6 +32,9 @@ Both answer with:
       "date":"2027-01-07","name":"","tags":["statue"],"placement":{"zoom":18,
       "pixel":{"x":59596526,"y":26431081},"tile":{"x":232798,"y":103246},"offset":{"x":238,"y":105}}}]}
 
+To upgrade from the first release, stop its copies before you start this one, since they can't save
+or delete on the new tables. The upgrade takes about 25 s for each million points.
+
 ## Routes
 
 | Route | What it does |
@@ -46,7 +49,8 @@ Both answer with:
 | `GET /healthz` | Says that the server is up |
 
 A point needs `latitude_e7` (±90°), `longitude_e7` (±180°), a `date` and a `project` of up to 200
-characters. It may have a `name` of up to 200, and 50 `tags` of up to 100 each.
+characters. It may have a `name` of up to 200, and 50 `tags` of up to 100 each. Its `id` is unique
+among its surveyor's points.
 
 Both lists take these:
 - `filter` compares `project`, `date`, `tags.name`, `name`, `id`, `latitude_e7` or `longitude_e7`,
@@ -67,13 +71,39 @@ For every coordinate in range and every zoom from 0 to 24:
 - Zooming in puts a point on one of the four pixels that its old pixel splits into.
 - The column is the exact one for the longitude, rounded down. 180° east is in the last.
 
+And on the way to and from the database:
+- The filter that a tile's fetch builds passes the pixels of the tile in its path, and no others.
+  So it passes a point's pixel exactly when the point is drawn in that tile. The proof stops at the
+  filter. That the query uses it, and that its SQL means the same, is only tested.
+- The function that inserts a point is given the projection's pixel for its coordinates. The proof
+  doesn't see the SQL, which the constraints below check.
+- When points that were read get their placements, each gets the one for its own coordinates. In a
+  tile's fetch, that's at the tile's zoom. Writing it as JSON is only tested.
+
+## What's checked
+
+By the compiler:
+- A statement takes its tables from src/access.stet, which gives it only the caller's rows.
+- Only the four functions listed in src/main.stet write points, tags or the quota's row, and no
+  update of theirs sets the quota's count.
+- Only the account routes and the health check are open to a stranger.
+
+At run time:
+- The ranges of coordinates and zooms, as a request is read.
+- A stored pixel, by constraints at each write. Its column has to be exact. Its row has to fit the
+  Mercator formula to a thousandth of a pixel, so for a latitude that close to a row's edge, the
+  database would accept either row.
+- The quota's count, which triggers change with every statement that adds or deletes points, and
+  which a constraint holds to a million. Nothing stops someone from setting it by hand in psql.
+
 ## What's only tested
 
 - That the row is the true Mercator formula's. It's compared with 60-digit values and with floats.
-- Everything that goes through HTTP or the database: that a reply has the placement that was worked
-  out, that a tile's fetch returns the points within its bounds, and that a search finds the right
-  points.
-- That only a point's surveyor can see or delete it, that it comes back as it was sent, that a retry
-  doesn't save it twice, and that saves at the same moment can't pass the quota.
-
-The ranges of coordinates and zooms are checked at run time, as a request is read.
+- That a tile's fetch or a search returns the right points. The server is compared with a plain list
+  over generated saves and deletes, and is tried on a tile's first and last pixels.
+- That only a point's surveyor can see or delete it, and that one surveyor's replies are the same
+  whatever another has saved or deleted. That leaves out how long a reply takes, which does depend
+  on others' data and load. Anyone can also learn that an account's name is taken.
+- That a point comes back as it was sent, and that a retry doesn't save it twice.
+- That the constraints, the triggers and the upgrade do what's said above, and that saves at the
+  same moment can't pass the quota.

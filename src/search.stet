@@ -40,13 +40,13 @@ fn list_tile(
   search: Search,
   paging: Paging,
 ) -> Page<Point> {
-  // The database is asked for the points of the tile that the path names.
+  // The search is limited to the tile that the path names.
   claim before Search.to_query(_, _, area) {
     tiles.tile_at(zoom, x, y) is some(named)
       and every pixel: WorldPixel { verdict(area, pixel) == some(named.bounds().has(pixel)) }
   }
 
-  // They're placed at that tile's zoom.
+  // Its points are placed at that tile's zoom.
   claim before points.fill_in(_, _, _, level) { level == some(zoom) }
 
   tile = error.found(tiles.tile_at(zoom, x, y))
