@@ -94,6 +94,8 @@ pub proof fn distance_never_shrinks(near: Angle, far: Angle) {
   claim distance(near) <= distance(far)
 
   (a, b) = (near * (1 << 64) / right_angle, far * (1 << 64) / right_angle)
+
+  // The square has grown, and so has every term.
   scaled_grows(a, a, b, b)
   terms_grow(0, scaled(a, a), scaled(b, b))
 
