@@ -1,0 +1,51 @@
+#!/bin/bash
+# Searches points that were saved after Postgres last sampled the tables, as a day's upload is. It
+# guesses that there's just one of them, and a plan that relied on that would take minutes.
+set -e -o pipefail
+
+"$PROGRAM" 2> server.log &
+server=$!
+trap 'kill $server; wait' EXIT
+curl -fs --retry 60 --retry-all-errors --retry-delay 1 "$URL/healthz" > /dev/null
+
+sql() { psql -q -v ON_ERROR_STOP=1 "$DATABASE_URL" -c "$1"; }
+
+declare -A tokens
+for name in veteran newcomer; do
+  tokens[$name]=$(curl -fsS "$URL/join" --json "{\"name\": \"$name\", \"password\": \"a long password\"}" |
+    sed 's/.*"token":"\([^"]*\)".*/\1/')
+done
+
+# upload SURVEYOR FIRST_ID LAST_ID DAY saves points at 0°, 0°. DAY is their project and one of their
+# tags, and each also has the tag "DAY 0" if its id is even, or else "DAY 1".
+upload() {
+  sql "
+    with saved as (
+      insert into point (surveyor_id, id, latitude_e7, longitude_e7, world_x, world_y, project, date, name)
+      select id, n, 0, 0, 2 ^ 31, 2 ^ 31, '$4', '2027-01-07', ''
+      from st_member, generate_series($2, $3) n where name = '$1'
+      returning surveyor_id, id)
+    insert into tag select surveyor_id, id, unnest(array['$4', '$4 ' || id % 2]) from saved"
+}
+
+# Postgres samples a table again once a tenth of it has changed, which in a large one is seldom.
+sql "alter table point set (autovacuum_enabled = off); alter table tag set (autovacuum_enabled = off)"
+upload veteran 1 20000 old
+sql "analyze point, tag"
+upload newcomer 20001 40000 new
+
+# check SURVEYOR PATH FILTER SORT IDS expects the first page to have just those ids, in that order.
+failures=0
+check() {
+  status=$(curl -sS -o reply.json -w '%{http_code}' -H "Authorization: Bearer ${tokens[$1]}" \
+    -G "$URL$2" --data-urlencode "filter=$3" --data-urlencode "sort=$4")
+  ids=$({ grep -o '"id":[0-9]*' reply.json || true; } | cut -d : -f 2)
+  if [ "$status" != 200 ] || [ "$ids" != "$5" ]; then
+    echo "$1 got $status and the wrong points from $2, with the filter '$3' and the sort '$4'"
+    failures=$((failures + 1))
+  fi
+}
+
+check newcomer /points 'not tags.name = "new"' '' ''
+
+[ $failures = 0 ]
