@@ -10,8 +10,9 @@ curl -fs --retry 60 --retry-all-errors --retry-delay 1 "$URL/healthz" > /dev/nul
 
 sql() { psql -q -v ON_ERROR_STOP=1 "$DATABASE_URL" -c "$1"; }
 
+surveyors=(newcomer beginner veteran)
 declare -A tokens
-for name in veteran newcomer; do
+for name in "${surveyors[@]}"; do
   tokens[$name]=$(curl -fsS "$URL/join" --json "{\"name\": \"$name\", \"password\": \"a long password\"}" |
     sed 's/.*"token":"\([^"]*\)".*/\1/')
 done
@@ -30,9 +31,12 @@ upload() {
 
 # Postgres samples a table again once a tenth of it has changed, which in a large one is seldom.
 sql "alter table point set (autovacuum_enabled = off); alter table tag set (autovacuum_enabled = off)"
-upload veteran 1 20000 old
+
+# At the last sample the surveyors had no points, a few and many. Then each uploads a new project.
+upload beginner 1 10 old
+upload veteran 1 10000 old
 sql "analyze point, tag"
-upload newcomer 20001 40000 new
+for name in "${surveyors[@]}"; do upload "$name" 20001 40000 new; done
 
 # check SURVEYOR PATH FILTER SORT IDS expects the first page to have just those ids, in that order.
 failures=0
@@ -47,5 +51,26 @@ check() {
 }
 
 check newcomer /points 'not tags.name = "new"' '' ''
+
+# Each way to ask about tags has to get its answer, for each surveyor and from both lists.
+all=$(seq 20001 21000)
+odd=$(seq 20001 2 22000)
+even=$(seq 20002 2 22000)
+for name in "${surveyors[@]}"; do
+  for path in /points /tiles/1/1/1/points; do
+    in_project() { check "$name" "$path" "project = \"new\" and ($1)" "$2" "$3"; }
+
+    in_project 'tags.name = "new 1"' -id "$(seq 39999 -2 38001)"
+    in_project 'tags.name = "new 0" and tags.name = "new 1"' '' ''
+    in_project 'tags.name in ("new 0", "other")' name "$even"
+    in_project 'tags.name contains "other"' '' ''
+    in_project 'not tags.name = "new"' '' ''
+    in_project 'not tags.any()' '' ''
+    in_project 'id = 20007 or tags.name like "%other"' '' 20007
+    in_project 'tags.name = project' date "$all"
+    in_project 'not tags.name != project' '' ''
+    in_project true -tags.name,id "$odd"
+  done
+done
 
 [ $failures = 0 ]
