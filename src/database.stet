@@ -148,5 +148,12 @@ pub Migrations is db.Schema {
         set point_count = (select count(*) from point where point.surveyor_id = usage.surveyor_id)
         """,
     ).block_rollback(),
+    // Only the primary key may begin with the surveyor. Postgres would otherwise take either index
+    // to find one point's tags, if it guessed that the surveyor has few, and read all of theirs.
+    db.step(
+      "index_tags_by_name_first",
+      "create index concurrently if not exists tag_by_name_first on tag (name, surveyor_id, point_id)",
+    ).ignorable(),
+    db.step("drop_tag_by_name", "drop index concurrently if exists tag_by_name").ignorable(),
   ]
 }

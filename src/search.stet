@@ -3,7 +3,7 @@
 //     project = "Thames" and date >= 2027-01-01 and tags.name = "bridge"
 import error
 import filters { Filter }
-import server/db { Page }
+import server/db { Page, Tx }
 import server/db_query { Query }
 import server/http
 import server/owned
@@ -28,7 +28,7 @@ type Paging = owned.Wanted<1_000>
 data Search is http.Query { filter: Text = "", sort: Text = "" }
 
 fn list_points(surveyor: Surveyor, search: Search, view: View, paging: Paging) -> Page<Point> {
-  query = search.to_query(surveyor, filters.everything())
+  query = to_query(surveyor, filters.everything(), search.to_filter(), search.sort)
   read_page(surveyor, query, paging, view.zoom)
 }
 
@@ -41,7 +41,7 @@ fn list_tile(
   paging: Paging,
 ) -> Page<Point> {
   // The search is limited to the tile that the path names.
-  claim before Search.to_query(_, _, area) {
+  claim before to_query(_, area, _, _) {
     tiles.tile_at(zoom, x, y) is some(named)
       and every pixel: WorldPixel { verdict(area, pixel) == some(named.bounds().has(pixel)) }
   }
@@ -50,7 +50,7 @@ fn list_tile(
   claim before points.fill_in(_, _, _, level) { level == some(zoom) }
 
   tile = error.found(tiles.tile_at(zoom, x, y))
-  query = search.to_query(surveyor, is_in(tile))
+  query = to_query(surveyor, is_in(tile), point_by_point(search.to_filter()), search.sort)
   read_page(surveyor, query, paging, zoom)
 }
 
@@ -75,6 +75,7 @@ const max_wait = 5s
 fn read_page(surveyor: Surveyor, query: Query, paging: Paging, zoom: Zoom?) -> Page<Point> {
   slots.run_when_free("searches by {surveyor.id}", () => max_running, max_wait, () => {
     db.snapshot(tx => {
+      distrust_estimates(edit tx)
       var page = query.page_in<Point>(edit tx, paging.page())
       points.fill_in(surveyor, edit tx, edit page.items, zoom)
       page
@@ -82,15 +83,34 @@ fn read_page(surveyor: Surveyor, query: Query, paging: Paging, zoom: Zoom?) -> P
   }) else fail error.new(429, code: "busy")
 }
 
-// Whatever the search says, it only finds points that are the surveyor's and are in `area`.
-fn Search.to_query(self, surveyor: Surveyor, area: Filter) -> Query {
+// Postgres guesses how many rows there are from its last sample, which hasn't seen the latest
+// upload. If it guesses one, it compares every point with every tag, so rule out that kind of join.
+// And don't let it reuse a plan that was made for another surveyor's points.
+fn distrust_estimates(edit tx: Tx) {
+  _ = tx.one<Text>("""
+    select set_config('enable_nestloop', 'off', true)
+      || set_config('plan_cache_mode', 'force_custom_plan', true)
+    """)
+}
+
+fn Search.to_filter(self) -> Filter {
+  if @filter.is_blank() { filters.everything() } else { filters.parse(@filter) }
+}
+
+// Passes the same points, since no id is negative. But under an `or`, Postgres may look up each
+// point's tags, where a join would read all of the surveyor's again for every tile on the screen.
+fn point_by_point(take filter: Filter) -> Filter {
+  :any_of([filter, filters.compare("id", :less, :int(0))])
+}
+
+// Whatever the filter says, this only finds points that are the surveyor's and are in `area`.
+fn to_query(surveyor: Surveyor, area: Filter, filter: Filter, sort: Str) -> Query {
   from constants
 
-  filter = if @filter.is_blank() { filters.everything() } else { filters.parse(@filter) }
   db_query.build(
     "points",
     filter,
-    filters.parse_sort(@sort),
+    filters.parse_sort(sort),
     name => table_for(surveyor, area, name),
   )
 }

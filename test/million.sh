@@ -56,5 +56,11 @@ check 200 0 /tiles/1/0/0/points
 check 200 1 /tiles/24/8388608/8388608/points
 search 200 1 /tiles/0/0/0/points 'tags.name = "rare"'
 
+# A viewer asks for a screenful of tiles at once. None may read all of the account's tags, or the
+# last ones would be turned away.
+curl -fsS --no-progress-meter --fail-early --parallel --parallel-immediate -o 'tile-#1-#2.json' \
+  -H "Authorization: Bearer $token" "$URL/tiles/18/[131104-131111]/[87126-87133]/points?filter=tags.any()"
+[ "$(grep -l '"id"' tile-*.json | wc -l)" = 64 ]
+
 check 204 0 /points/1 -X DELETE
 check 201 1 /points --json "$point"
