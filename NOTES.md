@@ -35,4 +35,5 @@
 - A point's tags come back sorted by their bytes, with repeats removed.
 - A surveyor may keep 1,000,000 points. One more gets 409 `too_many_points`, until they delete some.
 - A search or a tile's fetch gets 504 after 10 s. Each copy of the server runs four at once for one
-  surveyor, and any more wait for up to 5 s, and then get 429 `busy`.
+  surveyor, and 13 in all, which is three fewer than its connections to the database (SQL_POOL). Any
+  more wait for up to 5 s, and then get 429 `busy`.

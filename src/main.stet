@@ -37,6 +37,7 @@ fn main() {
   system.private_file_modes()
   host = settings.host("HOST") else "127.0.0.1"
   port = settings.port("PORT") else 8080
+  connections = settings.int("SQL_POOL", 1, 256) else 16
   session.bearer_only()
   account.reserve_hash_memory()
 
@@ -46,10 +47,12 @@ fn main() {
 
   // The one rule that spans rows is the quota, which takes its own lock.
   var opened = db.open_from_settings(db.all_read_committed())
+  opened.set_max_connections(connections)
   opened.migrate<database.Migrations>()
 
-  // The cores share one count of each surveyor's running searches.
-  with slots.Slots = slots.SlotTable.new() {
+  // The cores share one count of the searches that are running.
+  with slots.Slots = slots.SlotTable.new(),
+      settings.Given = settings.give(search.capacity(connections)) {
     cores.each(config.core_count(port), _ => {
       with Db = opened, session.Sessions = session_sql.in_db() {
         http.serve(host, port, http_config, accounts.identify, http.json_errors, add_routes)

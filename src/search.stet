@@ -3,6 +3,7 @@
 //     project = "Thames" and date >= 2027-01-01 and tags.name = "bridge"
 import error
 import filters { Filter }
+import settings
 import server/db { Page, Tx }
 import server/db_query { Query }
 import server/http
@@ -67,13 +68,20 @@ fn is_in(tile: Tile) -> Filter {
   ])
 }
 
-// A search holds a connection to the database, of which there are 16 by default. So each surveyor
-// runs only a few at once, and the rest of theirs wait without one.
-const max_running = 4
+// How many searches may run at once, for all surveyors together.
+pub data Capacity { searches: Int }
+
+// A search holds a connection to the database for a transaction, and the pool keeps two that can't
+// be used for those. This leaves one more, so that searches can't stop anyone from saving.
+pub fn capacity(connections: Size) -> Capacity { Capacity { searches: max(connections - 3, 1) } }
+
+// One surveyor runs only a few of them. The rest wait without a connection.
+const max_per_surveyor = 4
 const max_wait = 5s
 
 fn read_page(surveyor: Surveyor, query: Query, paging: Paging, zoom: Zoom?) -> Page<Point> {
-  slots.run_when_free("searches by {surveyor.id}", () => max_running, max_wait, () => {
+  max_running = settings.Given<Capacity>.get().searches
+  slots.run_when_free("searches", () => max_running, max_wait, max_per_surveyor, () => {
     db.snapshot(tx => {
       distrust_estimates(edit tx)
       var page = query.page_in<Point>(edit tx, paging.page())

@@ -34,6 +34,14 @@ sleep 1
 curl -fsS -o /dev/null --max-time 3 -H "$bo" "$URL/points" \
   --json '{"latitude_e7": 0, "longitude_e7": 0, "project": "quick", "date": "2027-01-07"}'
 
+# His search gets its turn too, and so it's the fifth to wait for the lock.
+curl -sS -o /dev/null -H "$bo" "$URL/points?filter=tags.any()" &
+searches+=($!)
+sleep 1
+waiting=$(psql -At "$DATABASE_URL" -c \
+  "select count(*) from pg_stat_activity where datname = current_database() and wait_event = 'relation'")
+[ "$waiting" = 5 ] || { echo "$waiting searches are running" >&2; exit 1; }
+
 for search in "${searches[@]}"; do wait "$search"; done
 counts=$(sort statuses | uniq -c | tr -s " \n" " ")
 [ "$counts" = " 16 429 4 504 " ] || { echo "the searches got: $counts" >&2; exit 1; }
