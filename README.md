@@ -73,8 +73,9 @@ For every coordinate in range and every zoom from 0 to 24:
 
 And on the way to and from the database:
 - The filter that a tile's fetch builds passes the pixels of the tile in its path, and no others.
-  So it passes a point's pixel exactly when the point is drawn in that tile. The proof stops at the
-  filter. That the query uses it, and that its SQL means the same, is only tested.
+  So it passes a point's pixel exactly when the point is drawn in that tile. The library that builds
+  the query is given that filter as its rule for the points. That this query is the one that's run,
+  and that its SQL means the same, is only tested.
 - The function that inserts a point is given the projection's pixel for its coordinates. The proof
   doesn't see the SQL, which the constraints below check.
 - When points that were read get their placements, each gets the one for its own coordinates. In a

@@ -114,6 +114,7 @@ fn point_by_point(take filter: Filter) -> Filter {
 // Whatever the filter says, this only finds points that are the surveyor's and are in `area`.
 fn to_query(surveyor: Surveyor, area: Filter, filter: Filter, sort: Str) -> Query {
   from constants
+  claim before table_for(_, given, _) { passes_same_pixels(given, area) }
 
   db_query.build(
     "points",
@@ -126,6 +127,7 @@ fn to_query(surveyor: Surveyor, area: Filter, filter: Filter, sort: Str) -> Quer
 // Says what a filter may name.
 fn table_for(surveyor: Surveyor, area: Filter, name: Str) -> db_query.Table {
   from constants
+  claim if succeeds and name == "points" { passes_same_pixels(result.rule, area) }
 
   match name {
     "points" => db_query.table(
@@ -159,6 +161,10 @@ fn table_for(surveyor: Surveyor, area: Filter, name: Str) -> db_query.Table {
 // depends on anything else.
 spec fn verdict(area: Filter, pixel: WorldPixel) -> Bool? {
   filters.meaning(area, name => stored_value(pixel, name), (_, _) => none)
+}
+
+spec fn passes_same_pixels(first: Filter, second: Filter) -> Bool {
+  every pixel: WorldPixel { verdict(first, pixel) == verdict(second, pixel) }
 }
 
 spec fn stored_value(pixel: WorldPixel, name: filters.Name) -> filters.Value? {
