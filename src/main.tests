@@ -8,7 +8,9 @@ import tasks
 import server/access_test { Customer }
 import server/db { Schema }
 import server/request_search
-import server/scenarios { Reply, TestClient, anonymous, as_user, becomes_true, kill, start }
+import server/scenarios {
+  Reply, TestClient, anonymous, as_user, becomes_true, kill, move_clock, start,
+}
 import server/test_db
 import server/two_worlds
 import ./projection
@@ -175,6 +177,18 @@ test "retries at the same moment save one point, and all get its reply" {
     replies = tasks.map_index(4, _ => post(ann, Sent { tags: ["wall"] }))
     expect replies.all(reply => reply.status() == 201 and reply.body == replies[0].body)
     expect stored_points() == 1 and counted_points() == "1"
+  })
+}
+
+// The second half is an open question in NOTES.md.
+test "a key is remembered for a day, even in another session, and no longer" {
+  with_server(() => {
+    first = post(join("ann").with_header("idempotency-key", "k"), Sent {})
+    later = log_in("ann").with_header("idempotency-key", "k")
+    move_clock(23h + 59m)
+    expect post(later, Sent {}).body == first.body and stored_points() == 1
+    move_clock(2m)
+    expect post(later, Sent {}).int_at("id") == 2
   })
 }
 
