@@ -41,7 +41,7 @@ or delete on the new tables. The upgrade takes about 25 s for each million point
 |-|-|
 | `POST /join`, `POST /login` | Take a `name` and a `password`, and return a `token` |
 | `POST /logout` | Ends that token's session |
-| `POST /points` | Saves a point. Send an `Idempotency-Key` header to make retries safe |
+| `POST /points` | Saves a point. Send an `Idempotency-Key` header to make retries safe for a day |
 | `GET /points/:id` | Returns a point, with its `placement` if you give a `zoom` |
 | `DELETE /points/:id` | Deletes a point |
 | `GET /points` | Searches your points, with their placements if you give a `zoom` |
@@ -105,6 +105,8 @@ At run time:
 - That only a point's surveyor can see or delete it, and that one surveyor's replies are the same
   whatever another has saved or deleted. That leaves out how long a reply takes, which does depend
   on others' data and load. Anyone can also learn that an account's name is taken.
-- That a point comes back as it was sent, and that a retry doesn't save it twice.
+- That a point comes back as it was sent, and that a retry within a day doesn't save it twice.
+- That a search by tag is answered for points that were just uploaded, and that slow searches leave
+  a connection to the database for the other routes. That takes a pool of at least four.
 - That the constraints, the triggers and the upgrade do what's said above, and that saves at the
   same moment can't pass the quota.

@@ -1,4 +1,4 @@
-// Limits how many points a surveyor keeps, so that no one account can fill the database.
+// Limits how many points a surveyor keeps.
 //
 // The count is kept in a row, since counting a million points at each save would be slow. Triggers
 // in database.stet change it whenever a point is added or deleted.

@@ -1,8 +1,7 @@
-// This is the statue of Hachikō in Tokyo. Python's mpmath worked out its pixel.
-
 import math
 
-// OpenStreetMap's wiki works through this example, the statue of Hachikō in Tokyo.
+// OpenStreetMap's wiki works through this example, the statue of Hachikō in Tokyo. Python's mpmath
+// worked out its pixel.
 test "a known place is in its tile" {
   expect place(356_590_699, 1_397_006_793, 18) == Placement {
     zoom: 18,
