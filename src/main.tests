@@ -162,6 +162,22 @@ test "each surveyor's ids count up from 1, and aren't used again" {
   })
 }
 
+// ## Retries
+
+const day = 24h
+const thames = Sent { date: "2027-01-08", tags: ["bridge", "arch"] }
+const medway = Sent { ..thames, project: "Medway" }
+
+fn under(key: Str, surveyor: TestClient) -> TestClient {
+  surveyor.with_header("idempotency-key", key)
+}
+
+// As in "201 id 1" or "409 key_reused".
+fn outcome(reply: Reply) -> Text {
+  if reply.status() == 201 { return "201 id {reply.int_at("id")}" }
+  "{reply.status()} {reply.text_at("code")}"
+}
+
 test "a retry doesn't save a point twice, even if a reply is lost" {
   with_server(() => {
     ann = join("ann").with_header("idempotency-key", "k")
@@ -180,15 +196,84 @@ test "retries at the same moment save one point, and all get its reply" {
   })
 }
 
-// The second half is an open question in NOTES.md.
-test "a key is remembered for a day, even in another session, and no longer" {
+test "a key lasts as long as its point, and for 30 days after it's deleted" {
+  plain = `{"latitude_e7": 515007292, "longitude_e7": -1246254, "project": "Thames",`
+    + ` "date": "2027-01-08", "tags": ["bridge", "arch"]}`
+  reworded = `{"tags":["arch","bridge","arch"],"name":"","date":"2027-01-08","project":"Thames",`
+    + `"longitude_e7":-1246254,"latitude_e7":515007292}`
   with_server(() => {
-    first = post(join("ann").with_header("idempotency-key", "k"), Sent {})
-    later = log_in("ann").with_header("idempotency-key", "k")
+    var ann = join("ann")
+    first = under("fri-17", ann).post("/points", plain)
+    expect outcome(first) == "201 id 1"
+
+    move_clock(day * 3)
+    monday = under("fri-17", ann).post("/points", plain)
+    move_clock(day * 400)
+    start([])
+    ann = log_in("ann")
+    next_year = under("fri-17", ann).post("/points", plain)
+    for retry in [monday, next_year, under("fri-17", ann).post("/points", reworded)] {
+      expect retry.status() == 201 and retry.body == first.body
+    }
+
+    expect ann.get("/points").int_at("items.size") == 1
+    expect outcome(post(under("fri-17", ann), medway)) == "409 key_reused"
+    expect outcome(post(ann, medway)) == "201 id 2"
+    expect outcome(post(under("fri-17", join("bo")), thames)) == "201 id 1"
+
+    expect ann.delete("/points/1").status() == 204
+    move_clock(day * 29 + 23h)
+    ann = log_in("ann")
+    expect outcome(post(under("fri-17", ann), thames)) == "409 already_done"
+    expect outcome(post(under("fri-17", ann), medway)) == "409 key_reused"
+    move_clock(2h)
+    expect outcome(post(under("fri-17", ann), thames)) == "201 id 3"
+    expect outcome(post(under("fri-17", ann), thames)) == "201 id 3"
+  })
+}
+
+test "a retry is answered at the quota, and a refused save uses up no key" {
+  with_server(() => {
+    ann = join("ann")
+    expect post(under("a", ann), Sent { tags: ["a\0b"] }).status() == 400
+    expect outcome(post(under("a", ann), thames)) == "201 id 1"
+
+    run_sql("update usage set point_count = 1000000")
+    expect outcome(post(under("a", ann), thames)) == "201 id 1"
+    expect outcome(post(under("a", ann), medway)) == "409 key_reused"
+    expect outcome(post(under("b", ann), thames)) == "409 too_many_points"
+
+    expect ann.delete("/points/1").status() == 204
+    expect outcome(post(under("b", ann), medway)) == "201 id 2"
+  })
+}
+
+test "a retry's headers say that it was done before, and an empty key is refused" {
+  with_server(() => {
+    ann = join("ann")
+    expect not post(under("k", ann), thames).contains("x-already-done")
+    expect post(under("k", ann), thames).header("x-already-done") == "1"
+    expect post(under("k", ann), medway).header("x-key-conflict") == "key_reused"
+    _ = ann.delete("/points/1")
+    expect post(under("k", ann), thames).header("x-already-done") == "1"
+
+    for key in [" ", `""`] {
+      expect outcome(post(under(key, ann), thames)) == "400 odd_key"
+    }
+  })
+}
+
+test "a delete's key is remembered for a day" {
+  with_server(() => {
+    ann = join("ann")
+    for _ in 0..2 { _ = save(ann) }
+
+    expect under("k", ann).delete("/points/1").status() == 204
     move_clock(23h + 59m)
-    expect post(later, Sent {}).body == first.body and stored_points() == 1
+    expect under("k", ann).delete("/points/1").status() == 204
+    expect outcome(under("k", ann).delete("/points/2")) == "409 key_reused"
     move_clock(2m)
-    expect post(later, Sent {}).int_at("id") == 2
+    expect under("k", ann).delete("/points/1").status() == 404
   })
 }
 
