@@ -1,4 +1,5 @@
 // These tests run the real server beside an empty database, on a simulated network and clock.
+import codec
 import error
 import format
 import json { Json }
@@ -290,6 +291,54 @@ test "a key stands for one point of one surveyor's, even once that's deleted" {
     expect post(ann_again, Sent { name: "a" }).contains("already_done")
     expect post(bo_again, Sent { name: "b" }).body == his.body
     expect stored_points() == 1
+  })
+}
+
+// ## What a deleted point leaves
+
+// Returns every row of every table as text, which is larger than what Postgres stores.
+fn all_rows() -> Text {
+  rows_as_text("""
+    select query_to_xml(format('select string_agg(t::text, chr(10)) from %I t', tablename), false, true, '')::text
+    from pg_tables where schemaname = current_schema()
+    """)
+    .join("\n")
+}
+
+// A pin takes four bytes, which is the most that a character can.
+fn padded(text: Str, size: Size) -> Text { text + "📍".repeat(size - text.size) }
+
+fn point_of_size(text_size: Size, tag_size: Size, tag_count: Size) -> Sent {
+  Sent {
+    project: padded("Thames", text_size),
+    name: padded("Pier", text_size),
+    tags: List.filled_by(tag_count, n => padded("arch {n}", tag_size)),
+  }
+}
+
+fn save_and_delete(surveyor: TestClient, point: Sent, key: Str) {
+  id = save(under("s{key}", surveyor), point)
+  expect under("d{key}", surveyor).delete("/points/{id}").status() == 204
+}
+
+// It looks for the hex too, which is how a column of bytes is shown.
+fn has_text_of_point(rows: Str) -> Bool {
+  ["Thames", "Pier", "arch ", "📍"].any(
+    text => rows.contains(text) or rows.contains(codec.hex(text))
+  )
+}
+
+test "100 of the largest points leave under 100 KB once they're deleted, and none of their text" {
+  set_time_limit(2m)
+  with_server(() => {
+    ann = join("ann")
+    before = all_rows()
+    for n in 0..100 {
+      save_and_delete(ann, point_of_size(200, 100, 50), n.zero_pad(1_999))
+    }
+
+    after = all_rows()
+    expect after.size - before.size < 100_000 and not has_text_of_point(after)
   })
 }
 
