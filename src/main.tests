@@ -10,7 +10,7 @@ import server/access_test { Customer }
 import server/db { Schema }
 import server/request_search
 import server/scenarios {
-  Reply, TestClient, anonymous, as_user, becomes_true, kill, move_clock, start,
+  Reply, TestClient, anonymous, as_user, becomes_true, kill, move_clock, start, wait,
 }
 import server/test_db
 import server/two_worlds
@@ -339,6 +339,42 @@ test "100 of the largest points leave under 100 KB once they're deleted, and non
 
     after = all_rows()
     expect after.size - before.size < 100_000 and not has_text_of_point(after)
+  })
+}
+
+// Leaves out the sessions, which run out by themselves.
+fn row_counts() -> List<Text> {
+  rows_as_text("""
+    select tablename, query_to_xml(format('select count(*) from %I', tablename), false, true, '')::text
+    from pg_tables where schemaname = current_schema() and tablename <> 'st_session' order by 1
+    """)
+}
+
+type TextSize = Int where 7 <= it <= 200
+type TagSize = Int where 7 <= it <= 100
+type TagCount = Int where 0 <= it <= 50
+type KeySize = Int where 1 <= it <= 20_000
+
+test "any deleted point leaves under 1 KB, and nothing once its key is free" (
+  text_size: TextSize,
+  tag_size: TagSize,
+  tag_count: TagCount,
+  key_size: KeySize,
+) {
+  set_time_limit(5m)
+  with_server(() => {
+    ann = join("ann")
+    _ = save(under("kept", ann), Sent { project: "Severn" })
+    (before, counts) = (all_rows(), row_counts())
+    save_and_delete(ann, point_of_size(text_size, tag_size, tag_count), "k".repeat(key_size))
+
+    after = all_rows()
+    expect after.size - before.size < 1_000 and not has_text_of_point(after)
+
+    // Nobody has to send a request for it to be cleared.
+    move_clock(day * 30)
+    wait(2m)
+    expect row_counts() == counts
   })
 }
 
