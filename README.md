@@ -32,8 +32,9 @@ Both answer with:
       "date":"2027-01-07","name":"","tags":["statue"],"placement":{"zoom":18,
       "pixel":{"x":59596526,"y":26431081},"tile":{"x":232798,"y":103246},"offset":{"x":238,"y":105}}}]}
 
-To upgrade from the first release, stop its copies before you start this one, since they can't save
-or delete on the new tables. The upgrade takes about 25 s for each million points.
+To upgrade, stop the older copies before you start this one, since they don't know its keys. The keys
+of saves from before this upgrade are forgotten, so a retry of one of those saves its point again.
+From the first release, the upgrade takes about 25 s for each million points.
 
 ## Routes
 
@@ -41,7 +42,7 @@ or delete on the new tables. The upgrade takes about 25 s for each million point
 |-|-|
 | `POST /join`, `POST /login` | Take a `name` and a `password`, and return a `token` |
 | `POST /logout` | Ends that token's session |
-| `POST /points` | Saves a point. Send an `Idempotency-Key` header to make retries safe for a day |
+| `POST /points` | Saves a point. Send an `Idempotency-Key` header to make retries safe |
 | `GET /points/:id` | Returns a point, with its `placement` if you give a `zoom` |
 | `DELETE /points/:id` | Deletes a point |
 | `GET /points` | Searches your points, with their placements if you give a `zoom` |
@@ -51,6 +52,10 @@ or delete on the new tables. The upgrade takes about 25 s for each million point
 A point needs `latitude_e7` (±90°), `longitude_e7` (±180°), a `date` and a `project` of up to 200
 characters. It may have a `name` of up to 200, and 50 `tags` of up to 100 each. Its `id` is unique
 among its surveyor's points.
+
+A save's key lasts as long as its point is kept, and for 30 days after the point is deleted. In that
+time, the same point under it gets 201 and the first reply, or 409 `already_done` once it's deleted.
+Another point gets 409 `key_reused`. A delete may have a key too, which lasts a day.
 
 Both lists take these:
 - `filter` compares `project`, `date`, `tags.name`, `name`, `id`, `latitude_e7` or `longitude_e7`,
@@ -85,8 +90,8 @@ And on the way to and from the database:
 
 By the compiler:
 - A statement takes its tables from src/access.stet, which gives it only the caller's rows.
-- Only the four functions listed in src/main.stet write points, tags or the quota's row, and no
-  update of theirs sets the quota's count.
+- Only the functions listed in src/main.stet write points, tags, saves' keys or the quota's row, and
+  no update of theirs sets the quota's count.
 - Only the account routes and the health check are open to a stranger.
 
 At run time:
@@ -105,7 +110,8 @@ At run time:
 - That only a point's surveyor can see or delete it, and that one surveyor's replies are the same
   whatever another has saved or deleted. That leaves out how long a reply takes, which does depend
   on others' data and load. Anyone can also learn that an account's name is taken.
-- That a point comes back as it was sent, and that a retry within a day doesn't save it twice.
+- That a point comes back as it was sent, and that a retry doesn't save it twice. Keys are compared
+  with a plain list over generated saves, deletes, pauses and restarts.
 - That a search by tag is answered for points that were just uploaded, and that slow searches leave
   a connection to the database for the other routes. That takes a pool of at least four.
 - That the constraints, the triggers and the upgrade do what's said above, and that saves at the

@@ -3,7 +3,6 @@
 
 import sql
 import server/http { SignedIn }
-import server/row_ids
 import server/tables
 
 pub type Surveyor = SignedIn<Text>
@@ -13,12 +12,6 @@ pub type Points {}
 Points is tables.OfMember {
   name = "point"
   member_column = "surveyor_id"
-}
-
-// A row_id is unique across surveyors, so it's never shown: its gaps count other people's points.
-pub Points is row_ids.Table {
-  Key = Int
-  fn column() -> row_ids.Column { Points.whole().ids_in("row_id") }
 }
 
 pub type Tags {}
@@ -37,8 +30,20 @@ Usage is tables.OfMember {
   fixed = ["point_count"]  // The database keeps this.
 }
 
+pub type SaveKeys {}
+
+SaveKeys is tables.OfMember {
+  name = "save_key"
+  member_column = "surveyor_id"
+  outlives = ["point_id"]
+}
+
 pub fn own_points(surveyor: Surveyor) -> sql.Writable<Points> { Points.writable(surveyor.owner()) }
 
 pub fn own_tags(surveyor: Surveyor) -> sql.Writable<Tags> { Tags.writable(surveyor.owner()) }
 
 pub fn own_usage(surveyor: Surveyor) -> sql.Writable<Usage> { Usage.writable(surveyor.owner()) }
+
+pub fn own_keys(surveyor: Surveyor) -> sql.Writable<SaveKeys> {
+  SaveKeys.writable(surveyor.owner())
+}

@@ -155,5 +155,39 @@ pub Migrations is db.Schema {
       "create index concurrently if not exists tag_by_name_first on tag (name, surveyor_id, point_id)",
     ).ignorable(),
     db.step("drop_tag_by_name", "drop index concurrently if exists tag_by_name").ignorable(),
+    // A save's key lasts until `free_at`, which is 30 days after its point is deleted by any
+    // statement. That's in hours so that summer time can't shorten it. As with the tags, an index
+    // that began with the surveyor could be taken for the wrong lookup. An older build wouldn't
+    // look at these keys, and would save a retry again.
+    db.step(
+      "create_save_key",
+      """
+        create table save_key (
+          surveyor_id text not null references st_member on delete cascade,
+          key_hash bytea not null check (length(key_hash) = 32),
+          point_hash bytea not null check (length(point_hash) = 32),
+          point_id bigint not null,
+          saved_at timestamptz not null default now(),
+          free_at timestamptz,
+          primary key (key_hash, surveyor_id),
+          unique (point_id, surveyor_id));
+
+        create function set_keys_free_at() returns trigger language plpgsql as $$
+        begin
+          if tg_op = 'TRUNCATE' then
+            update save_key set free_at = now() + interval '720 hours' where free_at is null;
+          else
+            update save_key set free_at = now() + interval '720 hours' from removed
+            where save_key.point_id = removed.id and save_key.surveyor_id = removed.surveyor_id;
+          end if;
+          return null;
+        end $$;
+
+        create trigger free_keys_of_deletes after delete on point
+          referencing old table as removed execute function set_keys_free_at();
+        create trigger free_keys_of_truncates after truncate on point
+          execute function set_keys_free_at()
+        """,
+    ).block_rollback(),
   ]
 }

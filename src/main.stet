@@ -15,6 +15,7 @@ import ./accounts
 import ./database
 import ./points
 import ./quota
+import ./retries
 import ./search
 
 // Only these write to the database. A new writer of points has to store the right pixel too.
@@ -23,6 +24,7 @@ claim never uses Db.write except [
   points.insert_tags,
   points.delete_point,
   quota.take_next_id,
+  retries.remember,
 ]
 
 fn add_routes(edit router: http.Router<Text>) {
@@ -45,7 +47,7 @@ fn main() {
   http_config = http.Config { max_body: 65_536 }
   http_config.validate(host)
 
-  // The one rule that spans rows is the quota, which takes its own lock.
+  // The rules that span rows are the quota and a save's key, which take their own locks.
   var opened = db.open_from_settings(db.all_read_committed())
   opened.set_max_connections(connections)
   opened.migrate<database.Migrations>()

@@ -278,6 +278,65 @@ test "a delete's key is remembered for a day" {
   })
 }
 
+test "a delete can't have the key of a save in the last day, but a save can have a delete's" {
+  with_server(() => {
+    (ann, bo) = (under("k", join("ann")), under("k", join("bo")))
+    _ = save(ann)
+    move_clock(23h + 59m)
+    expect outcome(ann.delete("/points/1")) == "409 key_reused"
+    expect bo.delete("/points/1").status() == 404
+    move_clock(2m)
+    expect ann.delete("/points/1").status() == 204
+
+    cy = join("cy")
+    expect under("k", cy).delete("/points/{save(cy)}").status() == 204
+    expect outcome(post(under("k", cy), thames)) == "201 id 2"
+    expect under("k", cy).delete("/points/1").status() == 204
+  })
+}
+
+test "saves under one key at the same moment save one point, even if they differ or it was used before" {
+  with_server(() => {
+    ann = join("ann")
+    _ = ann.delete("/points/{save(under("k", ann))}")
+    move_clock(day * 29)
+    again = under("k", log_in("ann"))
+    move_clock(day)
+
+    outcomes = simulate(
+      only: [],
+      () => tasks.map_index(4, n => outcome(post(again, [thames, medway][n % 2]))),
+    )
+    expect outcomes.sorted() == ["201 id 2", "201 id 2", "409 key_reused", "409 key_reused"]
+    expect stored_points() == 1 and save(log_in("ann")) == 3
+  })
+}
+
+test "a key knows that its point is gone, whatever statement deleted it" {
+  with_server(() => {
+    (ann, bo) = (under("k", join("ann")), under("k", join("bo")))
+    for surveyor in [ann, bo] { _ = save(surveyor, thames) }
+
+    run_sql("delete from point where surveyor_id = (select id from st_member where name = 'ann')")
+    expect outcome(post(ann, thames)) == "409 already_done"
+    expect outcome(post(bo, thames)) == "201 id 1"
+    run_sql("truncate point cascade")
+    expect outcome(post(bo, thames)) == "409 already_done"
+  })
+}
+
+// These were worked out in Python. If a release changed them, older keys would stop working.
+test "a key and its point are stored as the same hashes in every release" {
+  with_server(() => {
+    _ = save(under("fri-17", join("ann")), Sent { ..thames, name: `"é"` })
+    expect rows_as_text("select encode(key_hash, 'hex'), encode(point_hash, 'hex') from save_key")
+      == [
+        "f7d784fca4ceaac815f1168ae01c3d879f67a9d51d87dd80456567e4ba1e3282 "
+          + "cbb7337ee51b46bdd767a64fc1817e54ddf610e81d4019ba701313a128f938ac",
+      ]
+  })
+}
+
 test "a key stands for one point of one surveyor's, even once that's deleted" {
   with_server(() => {
     (ann, bo) = (join("ann"), join("bo"))
@@ -1068,7 +1127,8 @@ test "a surveyor's replies are the same whatever another has saved or deleted" {
   point = Sent { latitude_e7: 0, longitude_e7: 0 }
   two_worlds.run(with_server, worlds => {
     (ann, bo) = (join("ann"), join("bo"))
-    (hers, _) = (save(ann, Sent { ..point, tags: ["tin"] }), save(bo, point))
+    (hers, _) =
+      (save(under("j", ann), Sent { ..point, tags: ["tin"] }), save(under("j", bo), point))
     _ = worlds.secretly(owner: ann, outsiders: [bo], () => {
       expect ann.delete("/points/{hers}").status() == 204
       _ = save(ann, point)
@@ -1076,6 +1136,7 @@ test "a surveyor's replies are the same whatever another has saved or deleted" {
     })
 
     _ = post(bo.with_header("idempotency-key", "k"), Sent { ..point, tags: ["wall"] })
+    _ = post(under("j", bo), point)
     for filter in [`name = "mine"`, `tags.name in ("gold", "tin")`, "not tags.any()"] {
       _ = search_for(bo, filter)
     }

@@ -1,21 +1,20 @@
 // Saving, showing and deleting a surveyor's points.
 import error
-import format { Flat }
 import json { Json }
 import sql { Row }
 import time { Date }
 import server/db { Tx }
-import server/http { Created }
-import server/row
-import server/row_ids { Id }
+import server/http { Created, Request, Response }
 import server/verbs { Verbs }
-import ./access { Points, Surveyor }
+import ./access { Surveyor }
 import ./projection { Latitude, Longitude, WorldPixel }
 import ./quota
+import ./retries
 import ./tiles { Placement, Zoom }
 
 pub fn add_routes(edit router: http.Router<Text>) {
-  router.change("POST /points", save_point)
+  // The library's keys last a day and keep the whole reply, so a save has its own.
+  router.change("POST /points", save_point, key: :ignored)
   router.query("GET /points/:id", show_point)
   router.change("DELETE /points/:id", delete_point)
 }
@@ -50,41 +49,56 @@ pub Point is Row { skip tags, placement }
 
 data Tag is Row { point_id: Int, name: Text }
 
-// The reply to a save is just the point. By its row_id, a retry is refused once it's been deleted.
-data Saved { point: Flat<Point>, row_id: Id<Points>? = none }
-Saved is Row
-Saved is Json { skip row_id }
-Saved is row_ids.Searchable { skip point }
-
-fn save_point(surveyor: Surveyor, edit tx: Tx, new: NewPoint) -> Created<Saved> {
-  id = quota.take_next_id(surveyor, edit tx)
-  world = projection.project(new.latitude_e7, new.longitude_e7)
-  var saved = insert_point(surveyor, edit tx, id, new, world)
-
-  edit point = saved.point.value
-  point.tags = new.tags.map(tag => Text(tag)).sorted()
-  point.tags.dedup()
-  insert_tags(surveyor, edit tx, point)
-  Created(saved)
+// Returns the values that are saved, whatever way the request wrote them.
+fn NewPoint.tidied(self) -> NewPoint {
+  var tags = @tags.sorted()
+  tags.dedup()
+  NewPoint { ..self, tags }
 }
 
-fn insert_point(
-  surveyor: Surveyor,
-  edit tx: Tx,
-  id: Int,
-  new: NewPoint,
-  world: WorldPixel,
-) -> Saved {
-  // A tile finds a point by this pixel, so it has to be the one that the point is drawn on.
-  proved require world == projection.project(new.latitude_e7, new.longitude_e7)
+// A key keeps a hash of this for as long as its point, so it mustn't change between releases.
+fn NewPoint.identity(self) -> Text {
+  json.encode((@latitude_e7, @longitude_e7, @project, @date, @name, @tags))
+}
 
-  row.required(tx.execute_one<Saved>("""
+fn NewPoint.numbered(self, id: Int) -> Point {
+  Point {
+    id,
+    latitude_e7: @latitude_e7,
+    longitude_e7: @longitude_e7,
+    project: @project,
+    date: @date,
+    name: @name,
+    tags: @tags.map(tag => Text(tag)),
+  }
+}
+
+fn save_point(surveyor: Surveyor, edit tx: Tx, request: Request, sent: NewPoint) -> Response {
+  new = sent.tidied()
+  keyed = retries.keyed_save(request, new.identity())
+
+  // A retry has the same values as the first try, so its reply is the same without being stored.
+  if keyed is some(save) and retries.earlier_id(surveyor, edit tx, save) is some(first_id) {
+    return Created(new.numbered(first_id)).respond().header("x-already-done", "1")
+  }
+
+  point = new.numbered(quota.take_next_id(surveyor, edit tx))
+  insert_point(surveyor, edit tx, point, projection.project(point.latitude_e7, point.longitude_e7))
+  insert_tags(surveyor, edit tx, point)
+  if keyed is some(save) { retries.remember(surveyor, edit tx, save, point.id) }
+  Created(point).respond()
+}
+
+fn insert_point(surveyor: Surveyor, edit tx: Tx, point: Point, world: WorldPixel) {
+  // A tile finds a point by this pixel, so it has to be the one that the point is drawn on.
+  proved require world == projection.project(point.latitude_e7, point.longitude_e7)
+
+  tx.execute("""
     insert into {access.own_points(surveyor)}
       (id, latitude_e7, longitude_e7, world_x, world_y, project, date, name)
-    values ({id}, {new.latitude_e7}, {new.longitude_e7}, {world.x}, {world.y},
-      {new.project}, {new.date}, {new.name})
-    returning *
-    """))
+    values ({point.id}, {point.latitude_e7}, {point.longitude_e7}, {world.x}, {world.y},
+      {point.project}, {point.date}, {point.name})
+    """)
 }
 
 fn insert_tags(surveyor: Surveyor, edit tx: Tx, point: Point) {
@@ -101,7 +115,8 @@ fn show_point(surveyor: Surveyor, edit tx: Tx, id: Int, view: View) -> Point {
   found[0]
 }
 
-fn delete_point(surveyor: Surveyor, edit tx: Tx, id: Int) {
+fn delete_point(surveyor: Surveyor, edit tx: Tx, request: Request, id: Int) {
+  retries.refuse_key_of_recent_save(surveyor, edit tx, request)
   tx.must_change("delete from {access.own_points(surveyor)} where id = {id}")
 }
 
