@@ -22,6 +22,7 @@
    never have that point twice.
 8. My quota counts the points that I have, and no others.
 9. I can search my points as soon as I've saved them, and nobody's searches stop me from saving.
+10. A point that I've deleted leaves under 1 KB, and no copy of its project, name or tags.
 
 ## Other rules
 - A point on the line between two pixels belongs to the one east or south of it.
@@ -40,6 +41,8 @@
   the order or repeats of tags, and a default that's left out make no difference to a retry.
 - A retry is answered even at the quota, and uses up no id. A save that's refused uses up no key.
 - Each surveyor has their own keys. One that's empty or sent twice gets 400 `odd_key`.
+- A save's key is cleared away about a minute after it's free. A delete's is cleared away by the
+  server library, which does that during about one in 16 of the later deletes that have a key.
 - A point's tags come back sorted by their bytes, with repeats removed.
 - `contains`, `starts_with` and `like` ignore the case of A to Z, and of no other letters. `=` is exact.
 - A list ignores a parameter that it doesn't know, so `?project=Thames` lists every point.

@@ -112,6 +112,7 @@ At run time:
   on others' data and load. Anyone can also learn that an account's name is taken.
 - That a point comes back as it was sent, and that a retry doesn't save it twice. Keys are compared
   with a plain list over generated saves, deletes, pauses and restarts.
+- That a deleted point leaves under 1 KB and none of its text, and that this is cleared away.
 - That a search by tag is answered for points that were just uploaded, and that slow searches leave
   a connection to the database for the other routes. That takes a pool of at least four.
 - That the constraints, the triggers and the upgrade do what's said above, and that saves at the

@@ -2,7 +2,7 @@
 // library adds the owner's condition, so a handler can't forget it.
 
 import sql
-import server/http { SignedIn }
+import server/http { SignedIn, Staff }
 import server/tables
 
 pub type Surveyor = SignedIn<Text>
@@ -46,4 +46,9 @@ pub fn own_usage(surveyor: Surveyor) -> sql.Writable<Usage> { Usage.writable(sur
 
 pub fn own_keys(surveyor: Surveyor) -> sql.Writable<SaveKeys> {
   SaveKeys.writable(surveyor.owner())
+}
+
+// This is for the job that clears away free keys. No caller is ever staff.
+pub fn all_keys(job: Staff<()>) -> sql.Writable<SaveKeys, sql.Everyone> {
+  SaveKeys.whole().for_staff(job)
 }

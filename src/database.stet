@@ -189,5 +189,11 @@ pub Migrations is db.Schema {
           execute function set_keys_free_at()
         """,
     ).block_rollback(),
+    db.step(
+      "index_keys_by_free_at",
+      "create index save_key_by_free_at on save_key (free_at) where free_at is not null",
+    ),
+    // Older builds kept each save's reply in the library's table, which is now seldom swept.
+    db.step("forget_replies_to_saves", "delete from acted_once where status = 201"),
   ]
 }

@@ -25,12 +25,14 @@ claim never uses Db.write except [
   points.delete_point,
   quota.take_next_id,
   retries.remember,
+  retries.clear_free_keys,
 ]
 
 fn add_routes(edit router: http.Router<Text>) {
   accounts.add_routes(edit router)
   points.add_routes(edit router)
   search.add_routes(edit router)
+  router.staff_background(retries.clear_free_keys)
   router.health("/healthz", () => true)
 }
 

@@ -401,11 +401,12 @@ test "100 of the largest points leave under 100 KB once they're deleted, and non
   })
 }
 
-// Leaves out the sessions, which run out by themselves.
+// Leaves out the sessions and the deletes' keys, which the library clears away in its own time.
 fn row_counts() -> List<Text> {
   rows_as_text("""
     select tablename, query_to_xml(format('select count(*) from %I', tablename), false, true, '')::text
-    from pg_tables where schemaname = current_schema() and tablename <> 'st_session' order by 1
+    from pg_tables where schemaname = current_schema() and tablename not in ('st_session', 'acted_once')
+    order by 1
     """)
 }
 
@@ -431,9 +432,26 @@ test "any deleted point leaves under 1 KB, and nothing once its key is free" (
     expect after.size - before.size < 1_000 and not has_text_of_point(after)
 
     // Nobody has to send a request for it to be cleared.
-    move_clock(day * 30)
+    move_clock(day * 30 - 5m)
     wait(2m)
+    expect row_counts() != counts
+    wait(5m)
     expect row_counts() == counts
+  })
+}
+
+test "a delete's key is cleared away by later deletes, once its day is over" {
+  with_server(() => {
+    ann = join("ann")
+    save_and_delete(ann, thames, "old")
+    move_clock(day + 1m)
+
+    var later = 0
+    while test_db.rows("select key from acted_once").size > later {
+      later += 1
+      expect later < 500
+      save_and_delete(ann, thames, "{later}")
+    }
   })
 }
 
@@ -1098,6 +1116,18 @@ test "an upgrade keeps each point's id, hands out no old one again, and mends th
     expect rows_as_text("select * from tag") == ["bo 2 wall"]
     expect rows_as_text("select * from usage order by 1") == ["ann 1 3", "bo 1 3"]
     expect save(join("di")) == 1
+  })
+}
+
+const before_save_keys = 15
+const old_keys: Sql = """
+  insert into acted_once (who, key, sum, status, response)
+  values ('ann', 'save', '', 201, 'a reply'), ('ann', 'delete', '', 204, '')
+  """
+
+test "an upgrade removes the stored replies to saves, and keeps the keys of deletes" {
+  test_db.run(main, database.Migrations.steps[..before_save_keys], inserts: [old_keys], () => {
+    expect rows_as_text("select key from acted_once") == ["delete"]
   })
 }
 

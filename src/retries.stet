@@ -5,8 +5,9 @@
 import error
 import sha256
 import sql { Row }
+import tasks
 import server/db { Tx }
-import server/http { Request }
+import server/http { Request, Staff }
 import ./access { Surveyor }
 
 // A save that has a key. The point's hash depends on the key, so a row doesn't show which points
@@ -67,6 +68,14 @@ pub fn refuse_key_of_recent_save(surveyor: Surveyor, edit tx: Tx, request: Reque
     """)
 
   if used_by is not none { fail key_reused() }
+}
+
+// A key is free on time whether or not this has run, and any number of copies may run it.
+pub fn clear_free_keys(job: Staff<()>) {
+  loop {
+    _ = db.execute("delete from {access.all_keys(job)} where free_at <= now()")
+    if tasks.sleep(1m) is not :woke { return }
+  }
 }
 
 // These are the errors that the server library gives for a delete's key. Their causes add the
