@@ -10,7 +10,8 @@ import server/access_test { Customer }
 import server/db { Schema }
 import server/request_search
 import server/scenarios {
-  Reply, TestClient, anonymous, as_user, becomes_true, kill, move_clock, start, wait,
+  Reply, TestClient, anonymous, as_user, becomes_true, checkpoint, kill, move_clock, run_command,
+  start, wait,
 }
 import server/test_db
 import server/two_worlds
@@ -54,6 +55,70 @@ test "signing in needs the password, and signing out ends just that session" {
     expect phone.post("/logout", "").status() == 204
     expect phone.post("/logout", "").status() == 401
     expect laptop.post("/logout", "").status() == 204
+  })
+}
+
+// ## The join code
+
+const join_code = "thames-survey-2027"
+
+// `code` is JSON, so that it needn't be a string.
+fn join_with(name: Str, code: Str) -> Reply {
+  anonymous().post("/join", credentials(name).replace("\{", `{"join_code":` + code + ","))
+}
+
+test "once a join code is set, joining needs it, and those who have joined go on as before" {
+  with_server(() => {
+    ann = join("ann")
+    _ = save(ann)
+    since = checkpoint()
+    start(["JOIN_CODE={join_code}"])
+
+    refusal = anonymous().post("/join", credentials("cy"))
+    expect outcome(refusal) == "403 wrong_join_code"
+    for reply in [
+      join_with("cy", `""`),
+      join_with("cy", `"Thames-survey-2027"`),
+      anonymous().post("/join", credentials("ann")),
+    ] {
+      expect reply.status() == 403 and reply.body == refusal.body
+    }
+
+    expect anonymous().post("/login", credentials("cy")).status() == 401
+
+    joined = join_with("cy", json.quote(join_code))
+    expect joined.status() == 200 and not joined.contains(join_code)
+    expect as_user("cy").with_login(joined).get("/points").status() == 200
+    expect join_with("ann", json.quote(join_code)).status() == 409
+    form = "name=di&password=a+long+password&join_code={join_code}"
+    expect anonymous().post("/join", form, :form).status() == 200
+
+    start(["JOIN_CODE=medway-survey-2028"])
+    expect join_with("ed", json.quote(join_code)).status() == 403
+    for surveyor in [ann, log_in("ann")] { expect surveyor.get("/points/1").status() == 200 }
+
+    expect log_in("cy").get("/points").status() == 200
+    expect since.places_reached("survey-202").is_empty()
+  })
+}
+
+test "without a join code, the field is ignored" {
+  with_server(() => {
+    expect join_with("ann", `"anything"`).status() == 200 and join_with("bo", "7").status() == 200
+  })
+}
+
+test "the server doesn't start with a join code of under 16 characters" {
+  test_db.run(main, database.Migrations.steps, autostart: false, () => {
+    for code in ["", "fifteen-letters", "é".repeat(15)] {
+      ended = run_command("JOIN_CODE='{code}'")
+      said = ended.stdout + ended.stderr
+      expect ended.exit_code == 2 and said.contains("JOIN_CODE") and said.contains("16 characters")
+      expect code.is_empty() or not said.contains(code)
+    }
+
+    start(["JOIN_CODE=sixteen-letters!"])
+    expect join_with("ann", `"sixteen-letters!"`).status() == 200
   })
 }
 
