@@ -11,7 +11,7 @@ import server/db { Schema }
 import server/request_search
 import server/scenarios {
   Reply, TestClient, anonymous, as_user, becomes_true, checkpoint, kill, move_clock, run_command,
-  start, wait,
+  served_routes, start, wait,
 }
 import server/test_db
 import server/two_worlds
@@ -100,6 +100,72 @@ test "once a join code is set, joining needs it, and those who have joined go on
     expect log_in("cy").get("/points").status() == 200
     expect since.places_reached("survey-202").is_empty()
   })
+}
+
+type CodeIndex = Int where 0 <= it < 18
+
+type WrongCode =
+  | other(Text)
+  | cut_short(CodeIndex)
+  | changed(CodeIndex, Char)
+  | added(CodeIndex, Char)
+  | followed_by(Char)
+  | not_text(NotText)
+
+table NotText | json: Str {
+  null        | "null"
+  yes         | "true"
+  number      | "2027"
+  in_list     | `["thames-survey-2027"]`
+  in_object   | `{"join_code":"thames-survey-2027"}`
+}
+
+fn WrongCode.json(self) -> Text {
+  match self {
+    :other(text) => json.quote(text)
+    :cut_short(size) => json.quote(join_code[..size])
+    :changed(at, char) => json.quote("{join_code[..at]}{char}{join_code[at + 1..]}")
+    :added(at, char) => json.quote("{join_code[..at]}{char}{join_code[at..]}")
+    :followed_by(char) => json.quote("{join_code}{char}")
+    :not_text(value) => value.json
+  }
+}
+
+fn expect_no_way_in(codes: [WrongCode]) {
+  with_server(() => {
+    _ = join("ann")
+    start(["JOIN_CODE={join_code}"])
+    refusal = anonymous().post("/join", "\{}")
+    expect outcome(refusal) == "403 wrong_join_code"
+
+    for code in codes.map(code => code.json()).filter(code => code != json.quote(join_code)) {
+      for name in ["ann", "cy", ""] {
+        reply = join_with(name, code)
+        expect reply.status() == 403 and reply.body == refusal.body
+      }
+    }
+
+    for (method, path) in served_routes() { _ = anonymous().call(method, path, credentials("cy")) }
+
+    expect rows_as_text("select name from st_member") == ["ann"]
+  })
+}
+
+test "no route makes an account without the exact join code" (codes: List<WrongCode>) {
+  set_time_limit(5m)
+  expect_no_way_in(codes)
+}
+
+test "a join code isn't trimmed, cut at a NUL or taken from inside another value" {
+  expect_no_way_in(
+    [
+      WrongCode.followed_by(' '),
+      :followed_by('\n'),
+      :followed_by('\0'),
+      :added(0, ' '),
+      :cut_short(17),
+    ] + NotText.all.map(value => WrongCode.not_text(value))
+  )
 }
 
 test "without a join code, the field is ignored" {
