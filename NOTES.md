@@ -4,9 +4,6 @@
 - **May a save and a delete have the same key?** They couldn't within a day of each other. A delete
   still gets 409 `key_reused` for the key of a save in the last day, since its key works as before.
   But a save may now have a key that a delete has used, since only another point stops it.
-- **Who may join?** SPEC.md doesn't say, so anyone who can reach the service may make an account.
-  So the limits on one account don't stop a stranger. Four accounts can keep everyone else's searches
-  and tiles at 429, though not their saves.
 
 ## What must always hold
 1. At every zoom from 0 to 24, my point is in exactly one tile: its global pixel is the tile's
@@ -23,6 +20,7 @@
 8. My quota counts the points that I have, and no others.
 9. I can search my points as soon as I've saved them, and nobody's searches stop me from saving.
 10. A point that I've deleted leaves under 1 KB, and no copy of its project, name or tags.
+11. With a join code set, nobody gets an account without it.
 
 ## Other rules
 - A point on the line between two pixels belongs to the one east or south of it.
@@ -48,6 +46,8 @@
 - A list ignores a parameter that it doesn't know, so `?project=Thames` lists every point.
 - If a page's last point has over 1,000 bytes in the fields that it's sorted by, and is then deleted,
   its `next` gets 400.
+- The join code is checked before anything else in a sign-up, so its 403 is the same for any name or
+  password. It's never in a reply or the log. Without JOIN_CODE, `join_code` is ignored.
 - A password has at least 8 characters. A token lasts 30 days, and a surveyor has at most 20.
 - A surveyor may keep 1,000,000 points. One more gets 409 `too_many_points`, until they delete some.
 - A search or a tile's fetch gets 504 after 10 s. Each copy of the server runs four at once for one

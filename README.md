@@ -12,6 +12,11 @@ development database:
 
     stet run
 
+**Set JOIN_CODE** to a random code of at least 16 characters, and give it to your team. Without it,
+anyone who can reach the service may join, and four accounts can keep everyone's searches at 429. The
+server won't start with a code that's empty or too short. Setting or changing it leaves accounts and
+tokens as they are.
+
 Join, and save a point. Coordinates are in ten-millionths of a degree.
 
     token=$(curl -s 127.0.0.1:8080/join --json '{"name": "ann", "password": "a long password"}' |
@@ -32,15 +37,16 @@ Both answer with:
       "date":"2027-01-07","name":"","tags":["statue"],"placement":{"zoom":18,
       "pixel":{"x":59596526,"y":26431081},"tile":{"x":232798,"y":103246},"offset":{"x":238,"y":105}}}]}
 
-To upgrade, stop the older copies before you start this one, since they don't know its keys. The keys
-of saves from before this upgrade are forgotten, so a retry of one of those saves its point again.
+To upgrade, stop the older copies before you start this one, since they don't know its keys or
+JOIN_CODE. The keys of saves from before this upgrade are forgotten, so a retry of one of those saves its point again.
 From the first release, the upgrade takes about 25 s for each million points.
 
 ## Routes
 
 | Route | What it does |
 |-|-|
-| `POST /join`, `POST /login` | Take a `name` and a `password`, and return a `token` |
+| `POST /join` | Takes a `name` and a `password`, and returns a `token`. If JOIN_CODE is set, it needs that as `join_code`, or gets 403 `wrong_join_code` |
+| `POST /login` | Takes a `name` and a `password`, and returns a `token` |
 | `POST /logout` | Ends that token's session |
 | `POST /points` | Saves a point. Send an `Idempotency-Key` header to make retries safe |
 | `GET /points/:id` | Returns a point, with its `placement` if you give a `zoom` |
@@ -86,6 +92,10 @@ And on the way to and from the database:
 - When points that were read get their placements, each gets the one for its own coordinates. In a
   tile's fetch, that's at the tile's zoom. Writing it as JSON is only tested.
 
+And for accounts:
+- The function that signs someone up is only called once that request has passed the check of its
+  join code. What the check accepts is only tested.
+
 ## What's checked
 
 By the compiler:
@@ -109,10 +119,12 @@ At run time:
   over generated saves and deletes, and is tried on a tile's first and last pixels.
 - That only a point's surveyor can see or delete it, and that one surveyor's replies are the same
   whatever another has saved or deleted. That leaves out how long a reply takes, which does depend
-  on others' data and load. Anyone can also learn that an account's name is taken.
+  on others' data and load. Anyone who may join can also learn that a name is taken.
 - That a point comes back as it was sent, and that a retry doesn't save it twice. Keys are compared
   with a plain list over generated saves, deletes, pauses and restarts.
 - That a deleted point leaves under 1 KB and none of its text, and that this is cleared away.
+- That only the exact join code passes the check, that no other route makes an account, and that
+  the code is never logged or sent.
 - That a search by tag is answered for points that were just uploaded, and that slow searches leave
   a connection to the database for the other routes. That takes a pool of at least four.
 - That the constraints, the triggers and the upgrade do what's said above, and that saves at the

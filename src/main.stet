@@ -8,6 +8,7 @@ import server/account
 import server/config
 import server/db { Db }
 import server/http
+import server/members
 import server/session
 import server/session_sql
 import server/slots
@@ -28,6 +29,9 @@ claim never uses Db.write except [
   retries.clear_free_keys,
 ]
 
+// A request only signs someone up once it has passed the check of its join code.
+claim before members.sign_up_by_name(request, _) { accounts.check_join_code(request) returned _ }
+
 fn add_routes(edit router: http.Router<Text>) {
   accounts.add_routes(edit router)
   points.add_routes(edit router)
@@ -42,6 +46,7 @@ fn main() {
   host = settings.host("HOST") else "127.0.0.1"
   port = settings.port("PORT") else 8080
   connections = settings.int("SQL_POOL", 1, 256) else 16
+  joining = accounts.read_joining()
   session.bearer_only()
   account.reserve_hash_memory()
 
@@ -56,7 +61,8 @@ fn main() {
 
   // The cores share one count of the searches that are running.
   with slots.Slots = slots.SlotTable.new(),
-      settings.Given = settings.give(search.capacity(connections)) {
+      settings.Given = settings.give(search.capacity(connections)),
+      settings.Given = settings.give(joining) {
     cores.each(config.core_count(port), _ => {
       with Db = opened, session.Sessions = session_sql.in_db() {
         http.serve(host, port, http_config, accounts.identify, http.json_errors, add_routes)

@@ -11,7 +11,7 @@ import server/db { Schema }
 import server/request_search
 import server/scenarios {
   Reply, TestClient, anonymous, as_user, becomes_true, checkpoint, kill, move_clock, run_command,
-  served_routes, start, wait,
+  send_sigterm, served_routes, start, wait,
 }
 import server/test_db
 import server/two_worlds
@@ -175,7 +175,8 @@ test "without a join code, the field is ignored" {
 }
 
 test "the server doesn't start with a join code of under 16 characters" {
-  test_db.run(main, database.Migrations.steps, autostart: false, () => {
+  with_server(() => {
+    send_sigterm()
     for code in ["", "fifteen-letters", "é".repeat(15)] {
       ended = run_command("JOIN_CODE='{code}'")
       said = ended.stdout + ended.stderr
