@@ -841,6 +841,38 @@ test "a search that makes no sense is refused" {
   })
 }
 
+// ## Query parameters
+
+// As in "400 zom".
+fn refusal_of(reply: Reply) -> Text { "{reply.status()} {reply.text_at("field")}" }
+
+test "a parameter that a route doesn't take is refused, and not ignored" {
+  with_server(() => {
+    ann = join("ann")
+    for point in [thames, medway] { _ = save(ann, point) }
+
+    expect refusal_of(ann.get("/points?project=Medway")) == "400 project"
+    expect refusal_of(ann.get("/tiles/0/0/0/points?zoom=3")) == "400 zoom"
+    expect refusal_of(ann.get("/points/2?zom=3")) == "400 zom"
+
+    filter = `project = "Medway"`.percent_encode()
+    page = ann.get("/points?filter={filter}&sort=-date&limit=5&zoom=0")
+    expect page.int_at("items.size") == 1 and page.int_at("items.0.id") == 2
+    expect page.json_at("items.0.placement.pixel") == `{"x":127,"y":85}`
+  })
+}
+
+test "the routes that read no query still ignore one" {
+  with_server(() => {
+    expect anonymous().post("/join?from=app", credentials("ann")).status() == 200
+    ann = as_user("ann").with_login(anonymous().post("/login?from=app", credentials("ann")))
+    expect ann.post("/points?from=app", json.encode(thames)).status() == 201
+    expect ann.delete("/points/1?from=app").status() == 204
+    expect ann.post("/logout?from=app", "").status() == 204
+    expect anonymous().get("/healthz?from=app").status() == 200
+  })
+}
+
 // ## Tiles
 
 test "a point says where it's drawn at the zoom that's asked for" {
