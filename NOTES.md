@@ -43,7 +43,7 @@
   server library, which does that during about one in 16 of the later deletes that have a key.
 - A point's tags come back sorted by their bytes, with repeats removed.
 - `contains`, `starts_with` and `like` ignore the case of A to Z, and of no other letters. `=` is exact.
-- A list ignores a parameter that it doesn't know, so `?project=Thames` lists every point.
+- Only the three routes that read points refuse a query parameter. The others ignore any query.
 - If a page's last point has over 1,000 bytes in the fields that it's sorted by, and is then deleted,
   its `next` gets 400.
 - The join code is checked before anything else in a sign-up, so its 403 is the same for any name or

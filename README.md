@@ -71,6 +71,9 @@ Both lists take these:
 - `limit` is a page's size, which is 1,000 at most and by default. Pass a page's `next` as `after`
   for the one that follows. The last page has no `next`.
 
+`GET /points` also takes `zoom`, and `GET /points/:id` takes only that. On these three routes, any
+other query parameter gets 400, with its name in `field`.
+
 ## What's proved
 
 For every coordinate in range and every zoom from 0 to 24:
@@ -125,6 +128,7 @@ At run time:
 - That a deleted point leaves under 1 KB and none of its text, and that this is cleared away.
 - That only the exact join code passes the check, that no other route makes an account, and that
   the code is never logged or sent.
+- That a read refuses any query parameter that it doesn't take.
 - That a search by tag is answered for points that were just uploaded, and that slow searches leave
   a connection to the database for the other routes. That takes a pool of at least four.
 - That the constraints, the triggers and the upgrade do what's said above, and that saves at the

@@ -7,6 +7,7 @@ import server/db { Tx }
 import server/http { Created, Request, Response }
 import server/verbs { Verbs }
 import ./access { Surveyor }
+import ./parameters
 import ./projection { Latitude, Longitude, WorldPixel }
 import ./quota
 import ./retries
@@ -109,7 +110,8 @@ fn insert_tags(surveyor: Surveyor, edit tx: Tx, point: Point) {
 pub data View is http.Query { zoom: Zoom? = none }
 
 // Here and below, an id names one of the caller's own points, and never someone else's.
-fn show_point(surveyor: Surveyor, edit tx: Tx, id: Int, view: View) -> Point {
+fn show_point(surveyor: Surveyor, edit tx: Tx, request: Request, id: Int, view: View) -> Point {
+  parameters.allow_only(request, ["zoom"])
   var found = [error.found(tx.find<Point>(access.own_points(surveyor), id))]
   fill_in(surveyor, edit tx, edit found, view.zoom)
   found[0]

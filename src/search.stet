@@ -6,11 +6,12 @@ import filters { Filter }
 import settings
 import server/db { Page, Tx }
 import server/db_query { Query }
-import server/http
+import server/http { Request }
 import server/owned
 import server/slots
 import server/verbs { Verbs }
 import ./access { Points, Surveyor }
+import ./parameters
 import ./points { Point, View }
 import ./projection { Latitude, Longitude, WorldPixel }
 import ./tiles { Pair, Tile, Zoom }
@@ -28,13 +29,21 @@ type Paging = owned.Wanted<1_000>
 
 data Search is http.Query { filter: Text = "", sort: Text = "" }
 
-fn list_points(surveyor: Surveyor, search: Search, view: View, paging: Paging) -> Page<Point> {
+fn list_points(
+  surveyor: Surveyor,
+  request: Request,
+  search: Search,
+  view: View,
+  paging: Paging,
+) -> Page<Point> {
+  parameters.allow_only(request, ["filter", "sort", "limit", "after", "zoom"])
   query = to_query(surveyor, filters.everything(), search.to_filter(), search.sort)
   read_page(surveyor, query, paging, view.zoom)
 }
 
 fn list_tile(
   surveyor: Surveyor,
+  request: Request,
   zoom: Zoom,
   x: Int,
   y: Int,
@@ -50,6 +59,7 @@ fn list_tile(
   // Its points are placed at that tile's zoom.
   claim before points.fill_in(_, _, _, level) { level == some(zoom) }
 
+  parameters.allow_only(request, ["filter", "sort", "limit", "after"])
   tile = error.found(tiles.tile_at(zoom, x, y))
   query = to_query(surveyor, is_in(tile), point_by_point(search.to_filter()), search.sort)
   read_page(surveyor, query, paging, zoom)
