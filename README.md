@@ -95,7 +95,10 @@ And on the way to and from the database:
 - When points that were read get their placements, each gets the one for its own coordinates. In a
   tile's fetch, that's at the tile's zoom. Writing it as JSON is only tested.
 
-And for accounts:
+And in the order of a request's steps:
+- A save that has a key only takes an id once the lookup has said that the key is free. If it adds a
+  point and succeeds, it has handed that key and that point's id to the function that stores them.
+  Reading the key, the lookup and the storing are only tested.
 - The function that signs someone up is only called once that request has passed the check of its
   join code. What the check accepts is only tested.
 

@@ -75,6 +75,25 @@ fn NewPoint.numbered(self, id: Int) -> Point {
 }
 
 fn save_point(surveyor: Surveyor, edit tx: Tx, request: Request, sent: NewPoint) -> Response {
+  // A save that has a key only takes an id once the key has been found free.
+  claim before quota.take_next_id(_, _) {
+    any retries.keyed_save(_, _) returned found {
+      found is none or any retries.earlier_id(_, _, asked) returned none { found == some(asked) }
+    }
+  }
+
+  // If it adds a point and succeeds, it has remembered the key.
+  claim fails
+    or insert_point never called
+    or retries.keyed_save returned none
+    or retries.remember returned _
+
+  // That's the key which was found free, and the id of the point that it added.
+  claim before retries.remember(_, _, kept, id) {
+    retries.earlier_id(_, _, kept) returned none
+      and any insert_point(_, _, added, _) returned _ { added.id == id }
+  }
+
   new = sent.tidied()
   keyed = retries.keyed_save(request, new.identity())
 
