@@ -21,6 +21,8 @@ select st_member.id, n, latitude, longitude,
 from st_member, generate_series(1, 999999) n,
   lateral (select 515000000 + n / 1000 * 1000 as latitude, 1000 + n % 1000 * 1000 as longitude) grid;
 insert into tag select surveyor_id, id, 'tag ' || id % 500 from point;
+insert into save_key (surveyor_id, key_hash, point_hash, point_id)
+select surveyor_id, sha256(('key ' || id)::bytea), sha256(name::bytea), id from point;
 analyze point, tag;
 SQL
 
@@ -36,8 +38,9 @@ check() {
 search() { check "$1" "$2" "$3" -G --data-urlencode "filter=$4"; }
 
 point='{"latitude_e7": 0, "longitude_e7": 0, "project": "last", "date": "2027-01-07", "tags": ["rare"]}'
-check 201 1 /points --json "$point"
+check 201 1 /points -H 'Idempotency-Key: last' --json "$point"
 check 409 0 /points --json "$point"
+check 201 1 /points -H 'Idempotency-Key: last' --json "$point"
 check 200 1 '/points/1000000?zoom=24'
 
 check 200 1000 '/points?zoom=24'
@@ -62,5 +65,6 @@ curl -fsS --no-progress-meter --fail-early --parallel --parallel-immediate -o 't
   -H "Authorization: Bearer $token" "$URL/tiles/18/[131104-131111]/[87126-87133]/points?filter=tags.any()"
 [ "$(grep -l '"id"' tile-*.json | wc -l)" = 64 ]
 
-check 204 0 /points/1 -X DELETE
+check 204 0 /points/1 -X DELETE -H 'Idempotency-Key: room'
+check 409 0 /points -H 'Idempotency-Key: key 1' --json "$point"
 check 201 1 /points --json "$point"

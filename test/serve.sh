@@ -1,6 +1,6 @@
 #!/bin/bash
 # Runs two copies of the built server on one database. They take the largest point there can be,
-# and then many saves at once, and each copy has to find what both have saved.
+# and then many saves at once, and each copy has to find what both have saved, and know its retries.
 set -e -o pipefail
 
 other="http://127.0.0.1:$((PORT + 1))"
@@ -51,3 +51,12 @@ for server in "$URL" "$other"; do
   expect "points in the project" \
     "$(as_ann -G "$server/points" --data-urlencode 'filter=project = "grid"' | count '"id"')" 100
 done
+
+# Each save is sent to both copies, twice, at the same moment. They still save one point each.
+for n in $(seq 25); do
+  as_ann --no-progress-meter --parallel --parallel-immediate -H "Idempotency-Key: retry-$n" \
+    --json '{"latitude_e7": -1, "longitude_e7": 1, "project": "retried", "date": "2027-01-07"}' \
+    "$URL/points" "$other/points" "$URL/points" "$other/points" > replies.json
+  expect "replies with the next id" "$(count "\"id\":$((101 + n))," < replies.json)" 4
+done
+expect "points that were retried" "$(as_ann "$other/tiles/1/1/1/points" | count '"id"')" 25
