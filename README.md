@@ -38,8 +38,9 @@ Both answer with:
       "pixel":{"x":59596526,"y":26431081},"tile":{"x":232798,"y":103246},"offset":{"x":238,"y":105}}}]}
 
 To upgrade, stop the older copies before you start this one, since they don't know its keys or
-JOIN_CODE. The keys of saves from before this upgrade are forgotten, so a retry of one of those saves its point again.
-From the first release, the upgrade takes about 25 s for each million points.
+JOIN_CODE. They won't start again on the upgraded database. The keys of saves from before this
+upgrade are forgotten, so a retry of one of those saves its point again. From the first release, the
+upgrade takes about 25 s for each million points.
 
 ## Routes
 
@@ -117,6 +118,8 @@ At run time:
   database would accept either row.
 - The quota's count, which triggers change with every statement that adds or deletes points, and
   which a constraint holds to a million. Nothing stops someone from setting it by hand in psql.
+- A surveyor's key is stored for one point at most, by a unique index. A trigger starts its last 30
+  days, whatever statement deletes the point.
 
 ## What's only tested
 
@@ -124,11 +127,11 @@ At run time:
 - That a tile's fetch or a search returns the right points. The server is compared with a plain list
   over generated saves and deletes, and is tried on a tile's first and last pixels.
 - That only a point's surveyor can see or delete it, and that one surveyor's replies are the same
-  whatever another has saved or deleted. That leaves out how long a reply takes, which does depend
-  on others' data and load. Anyone who may join can also learn that a name is taken.
+  whatever another has saved or deleted, under any key. That leaves out how long a reply takes, which
+  does depend on others' data and load. Anyone who may join can also learn that a name is taken.
 - That a point comes back as it was sent, and that a retry doesn't save it twice. Keys are compared
   with a plain list over generated saves, deletes, pauses and restarts.
-- That a deleted point leaves under 1 KB and none of its text, and that this is cleared away.
+- That a deleted point leaves under 1 KB and none of its text, and that its keys are cleared away.
 - That only the exact join code passes the check, that no other route makes an account, and that
   the code is never logged or sent.
 - That a read refuses any query parameter that it doesn't take.
