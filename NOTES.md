@@ -1,26 +1,28 @@
 # Notes
 
 ## Open questions
-- **May a save and a delete have the same key?** They couldn't within a day of each other. A delete
-  still gets 409 `key_reused` for the key of a save in the last day, since its key works as before.
-  But a save may now have a key that a delete has used, since only another point stops it.
+None.
 
 ## What must always hold
-1. At every zoom from 0 to 24, my point is in exactly one tile: its global pixel is the tile's
-   number times 256, plus an offset from 0 to 255. Fetching that tile finds it, and no other does.
+1. At every zoom from 0 to 24, every point that I may read is in exactly one tile: its global pixel
+   is the tile's number times 256, plus an offset from 0 to 255. Fetching that tile finds it once,
+   and no other does.
 2. Moving my point east never moves its pixel west, and moving it north never moves it south.
 3. No coordinate in range overflows the arithmetic, which is all in integers, so every device gets
    the same pixel.
 4. A point beyond the projection's limit is drawn on the edge row, and isn't refused.
 5. My marker is where the Web Mercator map under it says that it should be.
-6. Nobody else can see, find or delete my points, and no reply to them depends on what I've saved
-   or on my keys.
+6. Nobody else sees or finds my point unless I'm sharing its project with them. Apart from gaps in
+   the ids of those points, no reply to them depends on my other points, my keys or my shares with
+   others.
 7. A point that I've saved comes back as I sent it. However late I retry a save with its key, I
    never have that point twice.
 8. My quota counts the points that I have, and no others.
 9. I can search my points as soon as I've saved them, and nobody's searches stop me from saving.
 10. A point that I've deleted leaves under 1 KB, and no copy of its project, name or tags.
 11. With a join code set, nobody gets an account without it.
+12. Only I can delete or share my points.
+13. No request that starts after a share has ended shows its reader those points.
 
 ## Other rules
 - A point on the line between two pixels belongs to the one east or south of it.
@@ -29,7 +31,12 @@
 - The fixed-point arithmetic defines the pixel, even where the true formula differs. It does at
   ±68.6350268°, ±73.9736167° and ±76.3168124°, which are less than a billionth of a pixel past a
   row's edge at zoom 24. They keep the row nearer the equator, since no saved point may move.
-- Points are private to their surveyor, even in a project that has the same name.
+- A share covers only its giver's points, even if others have a project of the same name.
+- Names and projects are ordered by their bytes, as their owners spelled them, so Zoe is before ann.
+- A share is refused for its project first, then for its name, and last for the limit. Shares that
+  I've been given don't count toward my 1,000, and have no limit.
+- Giving or ending a share ignores an `Idempotency-Key`, so a 204 always means that it has just ended.
+- An empty `scope` gets 400. An empty `with`, `from` or `surveyor` is an unknown name.
 - A point is stored with its pixel at zoom 24, by which tiles find it. So a change to the projection
   needs a migration that works those out again, and that replaces the constraints on them.
 - Each surveyor's ids count up from 1 and are never used again, so two surveyors' points can have
@@ -38,14 +45,16 @@
 - Two points are the same if they'd be saved with the same values. So spacing, the order of fields,
   the order or repeats of tags, and a default that's left out make no difference to a retry.
 - A retry is answered even at the quota, and uses up no id. A save that's refused uses up no key.
-- Each surveyor has their own keys. One that's empty or sent twice gets 400 `odd_key`.
+- Each surveyor has their own keys, and a save's are separate from a delete's. One that's empty or
+  sent twice gets 400 `odd_key`.
 - A save's key is cleared away about a minute after it's free. A delete's is cleared away by the
   server library, which does that during about one in 16 of the later deletes that have a key.
 - A point's tags come back sorted by their bytes, with repeats removed.
 - `contains`, `starts_with` and `like` ignore the case of A to Z, and of no other letters. `=` is exact.
-- Only the three routes that read points refuse a query parameter. The others ignore any query.
+- The three routes that read points, `GET /shares` and `DELETE /shares` refuse a query parameter
+  that they don't take. A point's delete refuses only `surveyor`. The others ignore any query.
 - If a page's last point has over 1,000 bytes in the fields that it's sorted by, and is then deleted,
-  its `next` gets 400.
+  its `next` gets 400 in the scope `mine`. In `team`, a `next` always goes on with what's left.
 - The join code is checked before anything else in a sign-up, so its 403 is the same for any name or
   password. It's never in a reply or the log. Without JOIN_CODE, `join_code` is ignored.
 - A password has at least 8 characters. A token lasts 30 days, and a surveyor has at most 20.
