@@ -62,7 +62,8 @@ among its surveyor's points.
 
 A save's key lasts as long as its point is kept, and for 30 days after the point is deleted. In that
 time, the same point under it gets 201 and the first reply, or 409 `already_done` once it's deleted.
-Another point gets 409 `key_reused`. A delete may have a key too, which lasts a day.
+Another point gets 409 `key_reused`. A delete may have a key too, which lasts a day, and may be the
+same as any save's.
 
 Both lists take these:
 - `filter` compares `project`, `date`, `tags.name`, `name`, `id`, `latitude_e7` or `longitude_e7`,

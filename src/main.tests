@@ -392,6 +392,7 @@ test "a retry's headers say that it was done before, and an empty key is refused
 
     for key in [" ", `""`] {
       expect outcome(post(under(key, ann), thames)) == "400 odd_key"
+      expect outcome(under(key, ann).delete("/points/1")) == "400 odd_key"
     }
   })
 }
@@ -410,15 +411,13 @@ test "a delete's key is remembered for a day" {
   })
 }
 
-test "a delete can't have the key of a save in the last day, but a save can have a delete's" {
+test "a save's key and a delete's are separate" {
   with_server(() => {
     (ann, bo) = (under("k", join("ann")), under("k", join("bo")))
-    _ = save(ann)
-    move_clock(23h + 59m)
-    expect outcome(ann.delete("/points/1")) == "409 key_reused"
+    expect outcome(post(ann, thames)) == "201 id 1"
     expect bo.delete("/points/1").status() == 404
-    move_clock(2m)
     expect ann.delete("/points/1").status() == 204
+    expect outcome(post(ann, thames)) == "409 already_done"
 
     cy = join("cy")
     expect under("k", cy).delete("/points/{save(cy)}").status() == 204

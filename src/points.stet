@@ -136,8 +136,7 @@ fn show_point(surveyor: Surveyor, edit tx: Tx, request: Request, id: Int, view: 
   found[0]
 }
 
-fn delete_point(surveyor: Surveyor, edit tx: Tx, request: Request, id: Int) {
-  retries.refuse_key_of_recent_save(surveyor, edit tx, request)
+fn delete_point(surveyor: Surveyor, edit tx: Tx, id: Int) {
   tx.must_change("delete from {access.own_points(surveyor)} where id = {id}")
 }
 

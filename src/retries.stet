@@ -58,18 +58,6 @@ pub fn remember(surveyor: Surveyor, edit tx: Tx, save: KeyedSave, point_id: Int)
     """)
 }
 
-// For a day, no delete may have a key that another request has used. The server library checks that
-// against other deletes, but doesn't see the saves.
-pub fn refuse_key_of_recent_save(surveyor: Surveyor, edit tx: Tx, request: Request) {
-  key = key_in(request) else return
-  used_by = tx.one<Int>("""
-    select point_id from {access.own_keys(surveyor)}
-    where key_hash = {sha256.sha256(key)} and saved_at > now() - {24h}
-    """)
-
-  if used_by is not none { fail key_reused() }
-}
-
 // A key is free on time whether or not this has run, and any number of copies may run it.
 pub fn clear_free_keys(job: Staff<()>) {
   loop {
