@@ -3,6 +3,7 @@
 
 import sql
 import server/http { SignedIn, Staff }
+import server/members_sql
 import server/tables
 
 pub type Surveyor = SignedIn<Text>
@@ -38,6 +39,13 @@ SaveKeys is tables.OfMember {
   outlives = ["point_id"]
 }
 
+pub type Shares {}
+
+Shares is tables.Shared {
+  name = "share"
+  fixed = ["giver_id", "reader_id", "project"]
+}
+
 pub fn own_points(surveyor: Surveyor) -> sql.Writable<Points> { Points.writable(surveyor.owner()) }
 
 pub fn own_tags(surveyor: Surveyor) -> sql.Writable<Tags> { Tags.writable(surveyor.owner()) }
@@ -47,6 +55,15 @@ pub fn own_usage(surveyor: Surveyor) -> sql.Writable<Usage> { Usage.writable(sur
 pub fn own_keys(surveyor: Surveyor) -> sql.Writable<SaveKeys> {
   SaveKeys.writable(surveyor.owner())
 }
+
+// The shares that the surveyor has given or been given. They can only add one as its giver.
+pub fn own_shares(surveyor: Surveyor) -> sql.Writable<Shares, sql.Everyone> {
+  Shares.rows()
+    .restrict_to("{surveyor.id} in (giver_id, reader_id)", after_write: "giver_id = {surveyor.id}")
+}
+
+// Every surveyor's id and name. Anyone who may join or share can find out that a name is taken.
+pub fn names() -> sql.Rows<members_sql.MemberName> { members_sql.member_names() }
 
 // This is for the job that clears away free keys. No caller is ever staff.
 pub fn all_keys(job: Staff<()>) -> sql.Writable<SaveKeys, sql.Everyone> {

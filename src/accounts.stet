@@ -15,6 +15,13 @@ pub fn identify(request: http.SignInRequest) -> auth.SignIn<Text> {
   members_sql.identify_caller(request, surveyors)
 }
 
+// Finds a surveyor as signing in does. A name that looks like an email address is just a name here,
+// so it needn't have been confirmed.
+pub fn named(name: Str) -> members.Member? {
+  if name.has('\0') { return none }  // The database would refuse to look for it.
+  members_sql.any_by_name(name)
+}
+
 pub fn add_routes(edit router: http.Router<Text>) {
   router.write("POST /logout", log_out)
 

@@ -195,5 +195,18 @@ pub Migrations is db.Schema {
     ),
     // Older builds kept each save's reply in the library's table, which is now seldom swept.
     db.step("forget_replies_to_saves", "delete from acted_once where status = 201"),
+    // A share names its project, which needn't have points.
+    db.step(
+      "create_share",
+      """
+        create table share (
+          giver_id text not null references st_member on delete cascade,
+          reader_id text not null references st_member on delete cascade,
+          project text not null,
+          primary key (giver_id, project, reader_id),
+          check (giver_id <> reader_id));
+        create index share_by_reader on share (reader_id)
+        """,
+    ),
   ]
 }

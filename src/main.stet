@@ -18,6 +18,7 @@ import ./points
 import ./quota
 import ./retries
 import ./search
+import ./shares
 
 // Only these write to the database. A new writer of points has to store the right pixel too.
 claim never uses Db.write except [
@@ -27,6 +28,7 @@ claim never uses Db.write except [
   quota.take_next_id,
   retries.remember,
   retries.clear_free_keys,
+  shares.give_share,
 ]
 
 // A request only signs someone up once it has passed the check of its join code.
@@ -36,6 +38,7 @@ fn add_routes(edit router: http.Router<Text>) {
   accounts.add_routes(edit router)
   points.add_routes(edit router)
   search.add_routes(edit router)
+  shares.add_routes(edit router)
   router.staff_background(retries.clear_free_keys)
   router.health("/healthz", () => true)
 }
@@ -54,7 +57,7 @@ fn main() {
   http_config = http.Config { max_body: 65_536 }
   http_config.validate(host)
 
-  // The rules that span rows are the quota and a save's key, which take their own locks.
+  // The rules that span rows are the two quotas and a save's key, which take their own locks.
   var opened = db.open_from_settings(db.all_read_committed())
   opened.set_max_connections(connections)
   opened.migrate<database.Migrations>()

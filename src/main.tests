@@ -875,6 +875,7 @@ fn taken_by(route: Str) -> List<Known> {
     "/points" => [:filter, :sort, :limit, :after, :zoom]
     "/tiles/:zoom/:x/:y/points" => [:filter, :sort, :limit, :after]
     "/points/:id" => [:zoom]
+    "/shares" => [:limit, :after]
     else => panic("which parameters does {route} take?")
   }
 }
@@ -1074,6 +1075,138 @@ test "a tile that isn't on the map isn't found" {
     for tile in ["25/0/0", "-1/0/0", "0/1/0", "24/0/16777216", "1/x/0", "1/0/9223372036854775807"] {
       expect (tile, ann.get("/tiles/{tile}/points").status()) == (tile, 404)
     }
+  })
+}
+
+// ## Shares
+
+fn share(giver: TestClient, project: Str, reader: Str) -> Reply {
+  giver.post("/shares", json.object().put("project", project).put("with", reader).finish())
+}
+
+data SeenShare { giver: Text, project: Text, reader: Text }
+
+SeenShare is Json {
+  giver as "from"
+  reader as "with"
+}
+
+data SharePage is Json { items: List<SeenShare>, next: Text? }
+
+// Returns the shares on every page, each as in "ann Thames bo".
+fn shares_of(surveyor: TestClient, limit: Int = 2) -> List<Text> {
+  var shares = List<Text>(), after = ""
+  loop {
+    page = json.decode<SharePage>(surveyor.get("/shares?limit={limit}&after={after}").body)
+    for item in page.items { shares.push("{item.giver} {item.project} {item.reader}") }
+    after = page.next else return shares
+  }
+}
+
+test "a share is made once, and is listed for just its two surveyors" {
+  with_server(() => {
+    (ann, bo, cy) = (join("ann"), join("bo"), join("cy"))
+    for reply in tasks.map_index(3, _ => share(ann, "Thames", "BO")) {
+      expect reply.status() == 201 and reply.body == `{"from":"ann","with":"bo","project":"Thames"}`
+    }
+
+    expect shares_of(ann) == ["ann Thames bo"] and shares_of(bo) == ["ann Thames bo"]
+    expect shares_of(cy).is_empty()
+    expect share(anonymous(), "Thames", "bo").status() == 401
+    expect anonymous().get("/shares").status() == 401
+  })
+}
+
+test "shares are ordered by the bytes of their giver, project and reader" {
+  with_server(() => {
+    (ann, bo, zoe) = (join("ann"), join("bo"), join("Zoe"))
+    for (project, reader) in [("b", "bo"), ("b", "zoe"), ("a", "bo"), ("C", "bo")] {
+      _ = share(ann, project, reader)
+    }
+
+    _ = (share(bo, "a", "ann"), share(zoe, "z", "ann"), share(zoe, "z", "bo"))
+    for limit in 1..=3 {
+      expect shares_of(ann, limit)
+        == ["Zoe z ann", "ann C bo", "ann a bo", "ann b Zoe", "ann b bo", "bo a ann"]
+    }
+  })
+}
+
+test "a share finds a name exactly when signing in does, and spells it as it joined" {
+  with_server(() => {
+    ann = join("ann")
+    for name in ["Éa Li", "di@Example.com"] {
+      _ = join(name)
+      for typed in [
+        name.upper_ascii(),
+        " {name}\t",
+        "\n{name}\r",
+        name.replace("É", "e\u{301}"),
+        name.replace(" ", "  "),
+        "\u{a0}{name}",
+        "{name}\0",
+        name.repeat(500),
+        "",
+      ] {
+        login = json.object().put("name", typed).put("password", "{name}'s long password").finish()
+        reply = share(ann, "Thames", typed)
+        if anonymous().post("/login", login).status() == 200 {
+          expect (typed, reply.status()) == (typed, 201) and reply.text_at("with") == name
+        } else {
+          expect (typed, outcome(reply)) == (typed, "404 no_such_surveyor")
+        }
+      }
+    }
+  })
+}
+
+test "a share needs another surveyor, and a project that a point could have" {
+  with_server(() => {
+    (ann, _) = (join("ann"), join("bo"))
+    expect outcome(share(ann, "Thames", "nobody")) == "404 no_such_surveyor"
+    expect refusal_of(share(ann, "Thames", "Ann")) == "400 with"
+    for project in ["", "a".repeat(201), "a\0b"] {
+      expect refusal_of(share(ann, project, "bo")) == "400 project"
+    }
+
+    expect shares_of(ann).is_empty()
+    expect share(ann, "📍".repeat(200), "bo").status() == 201
+  })
+}
+
+// Gives the shares "p1" to "p{count}", without a request for each.
+fn share_many(giver: Str, reader: Str, count: Int) {
+  run_sql("""
+    insert into share (giver_id, reader_id, project)
+    select giver.id, reader.id, 'p' || n from st_member giver, st_member reader, generate_series(1, {count}) n
+    where giver.name = {giver} and reader.name = {reader}
+    """)
+}
+
+test "a surveyor may give 1,000 shares, and be given more" {
+  with_server(() => {
+    (ann, bo, _) = (join("ann"), join("bo"), join("cy"))
+    share_many("ann", "bo", 999)
+    expect share(ann, "p1000", "bo").status() == 201
+    expect outcome(share(ann, "p1001", "bo")) == "409 too_many_shares"
+    expect outcome(share(ann, "p1", "cy")) == "409 too_many_shares"
+    expect share(ann, "p1", "bo").status() == 201
+    expect share(bo, "Thames", "ann").status() == 201
+
+    expect bo.get("/shares").int_at("items.size") == 1_000
+    listed = shares_of(bo, 1_000)
+    expect listed[..4] == ["ann p1 bo", "ann p10 bo", "ann p100 bo", "ann p1000 bo"]
+    expect listed[1_000..] == ["bo Thames ann"]
+  })
+}
+
+test "shares at the same moment can't pass the limit" {
+  with_server(() => {
+    (ann, _) = (join("ann"), join("bo"))
+    share_many("ann", "bo", 998)
+    statuses = simulate(only: [], () => tasks.map_index(4, n => share(ann, "q{n}", "bo").status()))
+    expect statuses.sorted() == [201, 201, 409, 409]
+    expect rows_as_text("select count(*) from share") == ["1000"]
   })
 }
 
@@ -1378,12 +1511,21 @@ test "an upgrade removes the stored replies to saves, and keeps the keys of dele
 
 // ## Every route
 
+// Each surveyor shares with this teammate, and not with the others.
+fn with_teammate(scene: fn()) {
+  with_server(() => {
+    _ = join("teammate")
+    scene()
+  })
+}
+
 fn set_up_surveyor(name: Str) -> Customer {
   (surveyor, spare) = (join(name), log_in(name))
   for n in 0..2 {
     _ = save(surveyor, Sent { project: "{name}'s project", name: "{name} {n}", tags: [name] })
   }
 
+  _ = share(surveyor, "{name}'s project", "teammate")
   _ = names_at(surveyor, "/points?limit=1&sort=date&filter={"tags.any()".percent_encode()}")
   _ = names_at(surveyor, "/tiles/0/0/0/points?limit=1")
   Customer { people: [surveyor, spare] }
@@ -1392,7 +1534,7 @@ fn set_up_surveyor(name: Str) -> Customer {
 // This finds each route by itself, and fails if one surveyor can see or change another's data.
 test "each route keeps surveyors apart" {
   set_time_limit(5m)
-  access_test.run(with_server, set_up_surveyor)
+  access_test.run(with_teammate, set_up_surveyor)
 }
 
 // This plays the scene with and without Ann's steps, and fails if anything that Bo is sent differs.
@@ -1424,5 +1566,5 @@ test "a surveyor's replies are the same whatever another has saved or deleted" {
 // This sends generated requests, and fails if one panics or gets a 500.
 test "no sequence of requests breaks the server" (seed: request_search.Seed) {
   set_time_limit(5m)
-  request_search.run(with_server, seed, set_up_surveyor)
+  request_search.run(with_teammate, seed, set_up_surveyor)
 }

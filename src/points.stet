@@ -20,7 +20,7 @@ pub fn add_routes(edit router: http.Router<Text>) {
   router.change("DELETE /points/:id", delete_point)
 }
 
-type ProjectName = Text where 1 <= it.char_count() <= 200
+pub type ProjectName = Text where 1 <= it.char_count() <= 200
 type PointName = Text where it.char_count() <= 200
 type TagName = Text where 1 <= it.char_count() <= 100
 type TagNames = List<TagName> where it.size <= 50
