@@ -29,6 +29,7 @@ claim never uses Db.write except [
   retries.remember,
   retries.clear_free_keys,
   shares.give_share,
+  shares.end_share,
 ]
 
 // A request only signs someone up once it has passed the check of its join code.

@@ -1174,6 +1174,53 @@ test "a share needs another surveyor, and a project that a point could have" {
   })
 }
 
+fn end_share(surveyor: TestClient, giver: Str, project: Str, reader: Str) -> Reply {
+  surveyor.delete("/shares?from={giver}&with={reader}&project={project.percent_encode()}")
+}
+
+test "either of a share's surveyors may end it, and that ends no other" {
+  with_server(() => {
+    (ann, bo, _) = (join("ann"), join("bo"), join("cy"))
+    _ = (share(ann, "thames", "bo"), share(ann, "Thames", "cy"), share(bo, "Thames", "ann"))
+    others = shares_of(ann)
+
+    // The key is the same each time, and doesn't make the second look like a retry.
+    for surveyor in [ann, ann, bo] {
+      expect share(under("k", ann), "Thames", "bo").status() == 201
+      expect shares_of(ann).has("ann Thames bo")
+      ends =
+        tasks.map_index(2, _ => end_share(under("k", surveyor), "ANN", "Thames", "Bo").status())
+      expect ends.sorted() == [204, 404] and shares_of(ann) == others
+    }
+  })
+}
+
+test "ending someone else's share gets the same 404 as ending one that isn't there" {
+  with_server(() => {
+    (ann, _, cy) = (join("ann"), join("bo"), join("cy"))
+    _ = share(ann, "Thames", "bo")
+    refusal = end_share(cy, "ann", "Thames", "bo")
+    for reply in [
+      refusal,
+      end_share(cy, "ann", "Medway", "bo"),
+      end_share(ann, "bo", "Thames", "ann"),
+      end_share(ann, "ann", "Thames", "ann"),
+      end_share(ann, "ann", "Thames", "nobody"),
+      end_share(ann, "nobody", "Thames", "bo"),
+      end_share(ann, "", "Thames", "%00"),
+      end_share(ann, "ann", "", "bo"),
+      end_share(ann, "ann", "Thames\0", "bo"),
+    ] {
+      expect reply.status() == 404 and reply.body == refusal.body
+    }
+
+    expect end_share(anonymous(), "ann", "Thames", "bo").status() == 401
+    expect refusal_of(ann.delete("/shares?from=ann&project=Thames")) == "400 with"
+    expect refusal_of(ann.delete("/shares?from=ann&with=bo&project=Thames&all=1")) == "400 all"
+    expect shares_of(ann) == ["ann Thames bo"]
+  })
+}
+
 // Gives the shares "p1" to "p{count}", without a request for each.
 fn share_many(giver: Str, reader: Str, count: Int) {
   run_sql("""
@@ -1197,6 +1244,9 @@ test "a surveyor may give 1,000 shares, and be given more" {
     listed = shares_of(bo, 1_000)
     expect listed[..4] == ["ann p1 bo", "ann p10 bo", "ann p100 bo", "ann p1000 bo"]
     expect listed[1_000..] == ["bo Thames ann"]
+
+    expect end_share(bo, "ann", "p7", "bo").status() == 204
+    expect share(ann, "p1001", "bo").status() == 201
   })
 }
 
@@ -1525,7 +1575,8 @@ fn set_up_surveyor(name: Str) -> Customer {
     _ = save(surveyor, Sent { project: "{name}'s project", name: "{name} {n}", tags: [name] })
   }
 
-  _ = share(surveyor, "{name}'s project", "teammate")
+  for project in ["{name}'s project", "{name}'s plans"] { _ = share(surveyor, project, "teammate") }
+  _ = end_share(surveyor, name, "{name}'s plans", "teammate")
   _ = names_at(surveyor, "/points?limit=1&sort=date&filter={"tags.any()".percent_encode()}")
   _ = names_at(surveyor, "/tiles/0/0/0/points?limit=1")
   Customer { people: [surveyor, spare] }

@@ -15,8 +15,10 @@ import ./parameters
 import ./points { ProjectName }
 
 pub fn add_routes(edit router: http.Router<Text>) {
-  // Giving a share twice is harmless, so it needs no key.
+  // Repeats are harmless, so these need no keys. A kept reply could say that a share had ended,
+  // after it had been given again.
   router.change_after("POST /shares", find_reader, give_share, key: :ignored)
+  router.change_after("DELETE /shares", find_share, end_share, key: :ignored)
   router.query("GET /shares", list_shares)
 }
 
@@ -69,6 +71,33 @@ fn give_share(surveyor: Surveyor, edit tx: Tx, gift: Gift) -> Created<Share> {
 
 fn refusal(field: Str, reason: error.Sentence) -> error.Error {
   error.with_field(error.bad_request(reason), field)
+}
+
+data NamedShare { giver: Text, reader: Text, project: Text }
+
+NamedShare is http.Query {
+  giver as "from"
+  reader as "with"
+}
+
+data ShareKey { giver_id: Text, reader_id: Text, project: Text }
+
+// An unknown name, or a project that can't be stored, gets the same 404 as a missing share.
+fn find_share(_: Surveyor, take _key: CallKey, request: Request, named: NamedShare) -> ShareKey {
+  parameters.allow_only(request, ["from", "with", "project"])
+  if named.project.has('\0') { fail error.not_found() }
+  ShareKey {
+    giver_id: error.found(accounts.named(named.giver)).id,
+    reader_id: error.found(accounts.named(named.reader)).id,
+    project: named.project,
+  }
+}
+
+fn end_share(surveyor: Surveyor, edit tx: Tx, share: ShareKey) {
+  tx.must_change("""
+    delete from {access.own_shares(surveyor)}
+    where giver_id = {share.giver_id} and reader_id = {share.reader_id} and project = {share.project}
+    """)
 }
 
 fn list_shares(
