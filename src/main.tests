@@ -867,6 +867,7 @@ table Known | value: Str {
   limit     | "5"
   after     | ""
   zoom      | "3"
+  surveyor  | "ann"
 }
 
 // A new GET route fails the tests below until it's listed here.
@@ -874,7 +875,7 @@ fn taken_by(route: Str) -> List<Known> {
   match route {
     "/points" => [:filter, :sort, :limit, :after, :zoom]
     "/tiles/:zoom/:x/:y/points" => [:filter, :sort, :limit, :after]
-    "/points/:id" => [:zoom]
+    "/points/:id" => [:zoom, :surveyor]
     "/shares" => [:limit, :after]
     else => panic("which parameters does {route} take?")
   }
@@ -1257,6 +1258,75 @@ test "shares at the same moment can't pass the limit" {
     statuses = simulate(only: [], () => tasks.map_index(4, n => share(ann, "q{n}", "bo").status()))
     expect statuses.sorted() == [201, 201, 409, 409]
     expect rows_as_text("select count(*) from share") == ["1000"]
+  })
+}
+
+// ## Reading shared points
+
+const place_a = Sent { latitude_e7: 515_007_292, longitude_e7: -1_246_254, date: "2027-01-08" }
+const place_b = Sent { ..place_a, latitude_e7: 515_008_000, longitude_e7: -1_245_000 }
+const place_f = Sent { ..place_a, latitude_e7: 515_055_000, longitude_e7: -754_000 }
+
+// Returns Ann, Bo and Cy. Nothing is shared yet.
+fn with_a_site() -> (TestClient, TestClient, TestClient) {
+  (ann, bo, cy) = (join("ann"), join("bo"), join("cy"))
+  _ = save(ann, Sent { ..place_a, tags: ["bridge"] })
+  _ = save(ann, Sent { ..place_a, project: "Medway", tags: ["secret"] })
+  _ = save(ann, Sent { ..place_b, project: "thames" })
+  _ = save(bo, Sent { ..place_b, tags: ["kerb"] })
+  _ = save(bo, place_f)
+  (ann, bo, cy)
+}
+
+// Takes a point's JSON as its owner is sent it.
+fn with_surveyor(name: Str, point: Str) -> Text { `{"surveyor":` + "\"{name}\",{point[1..]}" }
+
+test "a shared point is found by its surveyor and its id, until the share ends" {
+  with_server(() => {
+    (ann, bo, _) = with_a_site()
+    expect bo.get("/points/1?surveyor=ann").status() == 404
+    _ = share(ann, "Thames", "bo")
+
+    found = bo.get("/points/1?surveyor=ANN&zoom=18")
+    expect found.body == with_surveyor("ann", ann.get("/points/1?zoom=18").body)
+    expect found.json_at("placement.offset") == `{"x":64,"y":95}`
+    expect found.json_at("tags") == `["bridge"]`
+    expect bo.get("/points/1?surveyor=bo").body == with_surveyor("bo", bo.get("/points/1").body)
+
+    _ = end_share(ann, "ann", "Thames", "bo")
+    expect bo.get("/points/1?surveyor=ann").status() == 404
+  })
+}
+
+test "a private point, a missing one and an unknown name get the same 404" {
+  with_server(() => {
+    (ann, bo, cy) = with_a_site()
+    _ = (share(ann, "Thames", "bo"), share(bo, "Thames", "cy"))
+    missing = bo.get("/points/99?surveyor=ann")
+    for reply in [
+      bo.get("/points/2?surveyor=ann"),
+      bo.get("/points/3?surveyor=ann"),
+      bo.get("/points/1?surveyor=nobody"),
+      bo.get("/points/1?surveyor="),
+      bo.get("/points/1?surveyor=%00"),
+      ann.get("/points/1?surveyor=bo"),
+      cy.get("/points/1?surveyor=ann"),
+    ] {
+      expect reply.status() == 404 and reply.body == missing.body
+    }
+  })
+}
+
+test "a share doesn't let its reader delete, and a delete that names a surveyor deletes nothing" {
+  with_server(() => {
+    (ann, bo, _) = with_a_site()
+    _ = (share(ann, "Thames", "bo"), save(ann, place_f))
+    for query in ["surveyor=ann", "surveyor=bo", "surveyor=", "surveyor", "a=1&%73urveyor=ann"] {
+      expect refusal_of(bo.delete("/points/1?{query}")) == "400 surveyor"
+    }
+
+    expect bo.delete("/points/4").status() == 404
+    expect stored_points() == 6 and miscounted().is_empty()
   })
 }
 

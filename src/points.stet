@@ -11,12 +11,13 @@ import ./parameters
 import ./projection { Latitude, Longitude, WorldPixel }
 import ./quota
 import ./retries
+import ./team
 import ./tiles { Placement, Zoom }
 
 pub fn add_routes(edit router: http.Router<Text>) {
   // The library's keys last a day and keep the whole reply, so a save has its own.
   router.change("POST /points", save_point, key: :ignored)
-  router.query("GET /points/:id", show_point)
+  router.read("GET /points/:id", show_point)
   router.change("DELETE /points/:id", delete_point)
 }
 
@@ -35,7 +36,8 @@ data NewPoint is Json {
 }
 
 pub data Point is Json {
-  id: Int,  // Each surveyor has their own, which count up from 1.
+  surveyor: Text? = none,  // Only a request that can reach other surveyors' points gets this.
+  id: Int,                 // Each surveyor has their own, which count up from 1.
   latitude_e7: Latitude,
   longitude_e7: Longitude,
   project: Text,
@@ -45,8 +47,8 @@ pub data Point is Json {
   placement: Placement? = none,  // A request has to name a zoom to get this.
 }
 
-// The skipped fields aren't in a point's row, and `fill_in` adds them.
-pub Point is Row { skip tags, placement }
+// The skipped fields aren't in a point's row, and are filled in afterward.
+pub Point is Row { skip surveyor, tags, placement }
 
 data Tag is Row { point_id: Int, name: Text }
 
@@ -128,15 +130,24 @@ fn insert_tags(surveyor: Surveyor, edit tx: Tx, point: Point) {
 
 pub data View is http.Query { zoom: Zoom? = none }
 
-// Here and below, an id names one of the caller's own points, and never someone else's.
-fn show_point(surveyor: Surveyor, edit tx: Tx, request: Request, id: Int, view: View) -> Point {
-  parameters.allow_only(request, ["zoom"])
-  var found = [error.found(tx.find<Point>(access.own_points(surveyor), id))]
-  fill_in(surveyor, edit tx, edit found, view.zoom)
-  found[0]
+data Whose { surveyor: Text? = none }
+Whose is http.Query { null_is_none = false }
+
+// Without a `surveyor`, an id names one of the caller's own points.
+fn show_point(surveyor: Surveyor, request: Request, id: Int, whose: Whose, view: View) -> Point {
+  parameters.allow_only(request, ["zoom", "surveyor"])
+  if whose.surveyor is some(name) { return team.find(surveyor, name, id, view.zoom) }
+
+  db.snapshot(tx => {
+    var found = [error.found(tx.find<Point>(access.own_points(surveyor), id))]
+    fill_in(surveyor, edit tx, edit found, view.zoom)
+    found[0]
+  })
 }
 
-fn delete_point(surveyor: Surveyor, edit tx: Tx, id: Int) {
+fn delete_point(surveyor: Surveyor, edit tx: Tx, request: Request, id: Int) {
+  // A request that's meant for someone else's point mustn't delete the caller's own of that id.
+  parameters.refuse(request, name => name == "surveyor")
   tx.must_change("delete from {access.own_points(surveyor)} where id = {id}")
 }
 
@@ -160,7 +171,7 @@ pub fn fill_in(surveyor: Surveyor, edit tx: Tx, edit points: [Point], zoom: Zoom
   }
 }
 
-spec fn is_placed(point: Point, stored: Point, zoom: Zoom?) -> Bool {
+pub spec fn is_placed(point: Point, stored: Point, zoom: Zoom?) -> Bool {
   (latitude, longitude) = (stored.latitude_e7, stored.longitude_e7)
   point.latitude_e7 == latitude and point.longitude_e7 == longitude and match zoom {
     some(level) => point.placement == some(tiles.place(latitude, longitude, level))
