@@ -868,13 +868,14 @@ table Known | value: Str {
   after     | ""
   zoom      | "3"
   surveyor  | "ann"
+  scope     | "team"
 }
 
 // A new GET route fails the tests below until it's listed here.
 fn taken_by(route: Str) -> List<Known> {
   match route {
-    "/points" => [:filter, :sort, :limit, :after, :zoom]
-    "/tiles/:zoom/:x/:y/points" => [:filter, :sort, :limit, :after]
+    "/points" => [:filter, :sort, :limit, :after, :scope, :zoom]
+    "/tiles/:zoom/:x/:y/points" => [:filter, :sort, :limit, :after, :scope]
     "/points/:id" => [:zoom, :surveyor]
     "/shares" => [:limit, :after]
     else => panic("which parameters does {route} take?")
@@ -1330,6 +1331,155 @@ test "a share doesn't let its reader delete, and a delete that names a surveyor 
   })
 }
 
+// ## Searching a team's points
+
+const site_tile = "/tiles/18/130981/87177/points"
+
+data TeamItem is Json { surveyor: Text, id: Int }
+data TeamPage is Json { items: List<TeamItem>, next: Text? }
+
+// Returns the points on every page, in order, as in "ann 1, bo 2".
+fn team_at(reader: TestClient, path: Str, query: Str = "", first_after: Str = "") -> Text {
+  var found = List<Text>(), after = Text(first_after)
+  loop {
+    reply = reader.get("{path}?scope=team&{query}&after={after}")
+    page = json.try_decode<TeamPage>(reply.body) else panic("not a page: {reply.body}")
+    for item in page.items { found.push("{item.surveyor} {item.id}") }
+    after = page.next else return found.join(", ")
+  }
+}
+
+fn team_search(reader: TestClient, filter: Str) -> Text {
+  team_at(reader, "/points", "filter={filter.percent_encode()}")
+}
+
+test "a team's tile has the shared points too, as their owners see them" {
+  with_server(() => {
+    (ann, bo, _) = with_a_site()
+    own = bo.get(site_tile).body
+    expect team_at(bo, site_tile) == "bo 1"
+    _ = share(ann, "Thames", "bo")
+
+    tile = bo.get("{site_tile}?scope=team")
+    expect tile.int_at("items.size") == 2
+    expect tile.json_at("items.0") == with_surveyor("ann", ann.get("/points/1?zoom=18").body)
+    expect tile.json_at("items.1") == with_surveyor("bo", bo.get("/points/1?zoom=18").body)
+    expect tile.json_at("items.1.placement.offset") == `{"x":87,"y":74}`
+    expect tile.json_at("items.1.tags") == `["kerb"]`
+
+    expect bo.get(site_tile).body == own and bo.get("{site_tile}?scope=mine").body == own
+    expect not own.contains("surveyor")
+    expect team_at(ann, site_tile) == "ann 1, ann 2, ann 3"
+  })
+}
+
+test "a team's search tells apart points that have the same id" {
+  with_server(() => {
+    (ann, bo, _) = with_a_site()
+    _ = (share(ann, "Thames", "bo"), save(ann, place_f))
+    for (sort, expected) in [
+      ("", "ann 1, ann 4, bo 1, bo 2"),
+      ("id", "ann 1, bo 1, bo 2, ann 4"),
+      ("-date", "ann 1, ann 4, bo 1, bo 2"),
+      ("-surveyor", "bo 1, bo 2, ann 1, ann 4"),
+      ("tags.name", "ann 1, bo 1, ann 4, bo 2"),
+      ("-tags.name", "ann 4, bo 2, bo 1, ann 1"),
+      ("tags.point_id,-id", "ann 1, bo 1, ann 4, bo 2"),
+    ] {
+      expect (sort, team_at(bo, "/points", "limit=1&sort={sort}")) == (sort, expected)
+    }
+
+    for (filter, expected) in [
+      (`tags.name = "bridge"`, "ann 1"),
+      (`tags.name = "secret"`, ""),
+      (`surveyor = "ann"`, "ann 1, ann 4"),
+      (`surveyor = "Ann"`, ""),
+      (`surveyor starts_with "AN"`, "ann 1, ann 4"),
+      ("not tags.any()", "ann 4, bo 2"),
+      (`tags.name = "kerb" or tags.name = "secret"`, "bo 1"),
+      (`tags.any(^tags.any(name = "bridge"))`, "ann 1"),
+      (`tags.any(not ^tags.any(^^tags.name = "kerb"))`, "ann 1"),
+    ] {
+      expect (filter, team_search(bo, filter)) == (filter, expected)
+    }
+  })
+}
+
+test "a share can't be passed on, and a next goes on without it once it has ended" {
+  with_server(() => {
+    (ann, bo, cy) = with_a_site()
+    _ = (share(ann, "Thames", "bo"), save(ann, place_f), share(bo, "Thames", "cy"))
+    expect team_at(cy, "/points") == "bo 1, bo 2" and shares_of(ann) == ["ann Thames bo"]
+
+    kill()
+    start([])
+    first = bo.get("/points?scope=team&limit=1")
+    expect first.text_at("items.0.surveyor") == "ann" and first.int_at("items.0.id") == 1
+    expect end_share(ann, "ann", "Thames", "bo").status() == 204
+    expect team_at(bo, "/points", "limit=1", first.text_at("next")) == "bo 1, bo 2"
+    expect end_share(cy, "bo", "Thames", "cy").status() == 204
+    expect team_at(cy, "/points") == ""
+  })
+}
+
+test "a reader who is given over 1,000 projects still finds just the shared points" {
+  with_server(() => {
+    (ann, bo, _) = with_a_site()
+    share_many("cy", "bo", 1_000)
+    expect team_at(bo, "/points") == "bo 1, bo 2"
+    _ = (share(ann, "Thames", "bo"), save(ann, Sent { project: "p1" }))
+    expect team_at(bo, "/points") == "ann 1, bo 1, bo 2"
+  })
+}
+
+test "a scope is mine or team, and only a team's search can name the surveyor" {
+  with_server(() => {
+    ann = join("ann")
+    for path in ["/points", site_tile] {
+      for scope in ["all", "Team", ""] {
+        expect refusal_of(ann.get("{path}?scope={scope}")) == "400 scope"
+      }
+
+      for query in ["sort=surveyor", "filter=surveyor%3D%22ann%22"] {
+        expect ann.get("{path}?{query}").status() == 400
+      }
+    }
+  })
+}
+
+test "a team's search has the same fields and limits as one's own" {
+  terms = List.filled(451, "id > 0") + List.filled(49, "tags.name > name")
+  with_server(() => {
+    ann = with_a_survey("ann")
+    var queries = List<Text>()
+    for field in [
+      "surveyor_id", "tags.surveyor_id", "first_tag", "id_if_tagged", "row_id", "world_x",
+    ] {
+      queries.extend(["sort={field}", "filter={field}%3Dnull"])
+    }
+
+    for count in [498, 499, 500] {
+      queries.push("filter={terms[500 - count..].join(" and ").percent_encode()}")
+    }
+
+    for count in [500, 501] { queries.push("sort={List.filled(count, "id").join(",")}") }
+    for count in [50, 51] {
+      queries.push("filter={List.filled(count, "tags.any()").join("+or+")}")
+    }
+
+    for depth in 10..=13 {
+      nested =
+        List.filled_by(depth, level => "{"^".repeat(level)}tags.any(").join("") + ")".repeat(depth)
+      queries.push("filter={nested.percent_encode()}")
+    }
+
+    for query in queries {
+      (own, team) = (ann.get("/points?{query}"), ann.get("/points?scope=team&{query}"))
+      expect (query, team.body.replace(`"surveyor":"ann",`, "")) == (query, own.body)
+    }
+  })
+}
+
 // ## A plain model
 
 // These pixels at zoom 24 were worked out apart from the server, in Python. The first two are on
@@ -1649,6 +1799,7 @@ fn set_up_surveyor(name: Str) -> Customer {
   _ = end_share(surveyor, name, "{name}'s plans", "teammate")
   _ = names_at(surveyor, "/points?limit=1&sort=date&filter={"tags.any()".percent_encode()}")
   _ = names_at(surveyor, "/tiles/0/0/0/points?limit=1")
+  _ = team_at(surveyor, "/points", "limit=1&sort=tags.name")
   Customer { people: [surveyor, spare] }
 }
 

@@ -1,4 +1,4 @@
-// Searching a surveyor's own points, on the whole map or in one tile, with a filter such as
+// Searching a surveyor's points, on the whole map or in one tile, with a filter such as
 //
 //     project = "Thames" and date >= 2027-01-01 and tags.name = "bridge"
 import error
@@ -14,6 +14,7 @@ import ./access { Points, Surveyor }
 import ./parameters
 import ./points { Point, View }
 import ./projection { Latitude, Longitude, WorldPixel }
+import ./team_search
 import ./tiles { Pair, Tile, Zoom }
 
 pub fn add_routes(edit router: http.Router<Text>) {
@@ -27,7 +28,10 @@ pub fn add_routes(edit router: http.Router<Text>) {
 // Reads a list's `after` and `limit` from the query string.
 type Paging = owned.Wanted<1_000>
 
-data Search is http.Query { filter: Text = "", sort: Text = "" }
+// `team` has the points that are shared with the caller, as well as their own.
+type Scope = mine | team
+
+data Search is http.Query { filter: Text = "", sort: Text = "", scope: Scope = :mine }
 
 fn list_points(
   surveyor: Surveyor,
@@ -36,9 +40,8 @@ fn list_points(
   view: View,
   paging: Paging,
 ) -> Page<Point> {
-  parameters.allow_only(request, ["filter", "sort", "limit", "after", "zoom"])
-  query = to_query(surveyor, filters.everything(), search.to_filter(), search.sort)
-  read_page(surveyor, query, paging, view.zoom)
+  parameters.allow_only(request, ["filter", "sort", "limit", "after", "scope", "zoom"])
+  read_page(surveyor, filters.everything(), search.to_filter(), search, paging, view.zoom)
 }
 
 fn list_tile(
@@ -59,10 +62,35 @@ fn list_tile(
   // Its points are placed at that tile's zoom.
   claim before points.fill_in(_, _, _, level) { level == some(zoom) }
 
-  parameters.allow_only(request, ["filter", "sort", "limit", "after"])
+  parameters.allow_only(request, ["filter", "sort", "limit", "after", "scope"])
   tile = error.found(tiles.tile_at(zoom, x, y))
-  query = to_query(surveyor, is_in(tile), point_by_point(search.to_filter()), search.sort)
-  read_page(surveyor, query, paging, zoom)
+  read_page(surveyor, is_in(tile), point_by_point(search.to_filter()), search, paging, zoom)
+}
+
+fn read_page(
+  surveyor: Surveyor,
+  area: Filter,
+  filter: Filter,
+  search: Search,
+  paging: Paging,
+  zoom: Zoom?,
+) -> Page<Point> {
+  match search.scope {
+    :mine => {
+      query = to_query(surveyor, area, filter, search.sort)
+      in_turn(tx => {
+        var page = query.page_in<Point>(edit tx, paging.page())
+        points.fill_in(surveyor, edit tx, edit page.items, zoom)
+        page
+      })
+    }
+    :team => {
+      sort = filters.parse_sort(search.sort)
+      in_turn(
+        tx => team_search.read_page(surveyor, edit tx, area, filter, sort, paging.page(), zoom)
+      )
+    }
+  }
 }
 
 // The test that the database makes of each point's stored pixel.
@@ -89,14 +117,12 @@ pub fn capacity(connections: Size) -> Capacity { Capacity { searches: max(connec
 const max_per_surveyor = 4
 const max_wait = 5s
 
-fn read_page(surveyor: Surveyor, query: Query, paging: Paging, zoom: Zoom?) -> Page<Point> {
+inline fn in_turn(read: fn(edit Tx) -> Page<Point> fails error.Error) -> Page<Point> {
   max_running = settings.Given<Capacity>.get().searches
   slots.run_when_free("searches", () => max_running, max_wait, max_per_surveyor, () => {
     db.snapshot(tx => {
       distrust_estimates(edit tx)
-      var page = query.page_in<Point>(edit tx, paging.page())
-      points.fill_in(surveyor, edit tx, edit page.items, zoom)
-      page
+      read(edit tx)
     })
   }) else fail error.new(429, code: "busy")
 }
@@ -173,7 +199,7 @@ spec fn verdict(area: Filter, pixel: WorldPixel) -> Bool? {
   filters.meaning(area, name => stored_value(pixel, name), (_, _) => none)
 }
 
-spec fn passes_same_pixels(first: Filter, second: Filter) -> Bool {
+pub spec fn passes_same_pixels(first: Filter, second: Filter) -> Bool {
   every pixel: WorldPixel { verdict(first, pixel) == verdict(second, pixel) }
 }
 
