@@ -1422,6 +1422,43 @@ test "a share can't be passed on, and a next goes on without it once it has ende
   })
 }
 
+test "a next goes on after its share has ended, however long its point's sort keys are" {
+  with_server(() => {
+    (ann, bo) = (join("ann"), join("bo"))
+    longest = point_of_size(200, 100, 2)
+    for surveyor in [ann, ann, bo] { _ = save(surveyor, longest) }
+
+    for sort in ["project,name", "-name,tags.name,-tags.name", List.filled(400, "name").join(",")] {
+      _ = share(ann, longest.project, "bo")
+      next = bo.get("/points?scope=team&limit=1&sort={sort}").text_at("next")
+      expect team_at(bo, "/points", "limit=1&sort={sort}", next) == "ann 2, bo 1"
+      _ = end_share(ann, "ann", longest.project, "bo")
+      expect team_at(bo, "/points", "limit=1&sort={sort}", next) == "bo 1"
+    }
+  })
+}
+
+test "a team's next is refused in another order or scope, or if it's made up" {
+  with_server(() => {
+    ann = with_a_survey("ann")
+    (own, team) = (ann.get("/points?limit=1"), ann.get("/points?scope=team&limit=1&sort=date"))
+    next = team.text_at("next")
+    for query in [
+      "scope=team&after={next}",
+      "scope=team&sort=-date&after={next}",
+      "scope=team&sort=name&after={next}",
+      "scope=team&sort=date&after={next[..next.size - 4]}",
+      "scope=mine&sort=date&after={next}",
+      "scope=team&after={own.text_at("next")}",
+      "scope=team&after=nonsense",
+    ] {
+      reply = ann.get("/points?{query}")
+      expect (query, reply.status()) == (query, 400)
+      expect reply.body == ann.get("/points?after=nonsense").body
+    }
+  })
+}
+
 test "a reader who is given over 1,000 projects still finds just the shared points" {
   with_server(() => {
     (ann, bo, _) = with_a_site()
@@ -1448,6 +1485,7 @@ test "a scope is mine or team, and only a team's search can name the surveyor" {
 }
 
 test "a team's search has the same fields and limits as one's own" {
+  set_time_limit(2m)
   terms = List.filled(451, "id > 0") + List.filled(49, "tags.name > name")
   with_server(() => {
     ann = with_a_survey("ann")
@@ -1458,11 +1496,11 @@ test "a team's search has the same fields and limits as one's own" {
       queries.extend(["sort={field}", "filter={field}%3Dnull"])
     }
 
-    for count in [498, 499, 500] {
+    for count in 496..=500 {
       queries.push("filter={terms[500 - count..].join(" and ").percent_encode()}")
     }
 
-    for count in [500, 501] { queries.push("sort={List.filled(count, "id").join(",")}") }
+    for count in 497..=501 { queries.push("sort={List.filled(count, "id").join(",")}") }
     for count in [50, 51] {
       queries.push("filter={List.filled(count, "tags.any()").join("+or+")}")
     }

@@ -7,6 +7,7 @@ import sql { Row }
 import server/db { Page, PageRequest, Tx }
 import server/db_query { Query }
 import ./access { Surveyor, TeamPoint }
+import ./cursors
 import ./points { Point }
 import ./search
 import ./team { Found }
@@ -28,16 +29,41 @@ pub fn read_page(
   // This refuses what a search of one's own points would, including the fields that the rewriting
   // uses. Once that has passed, the terms that the rewriting adds don't count against the limits.
   _ = db_query.build("points", filter, sort, name => table_for(reader, rows, area, true, name))
+  order = sort.map(by_own_tags) + default_order()
+  unseen = match wanted.after {
+    some(cursor) => cursors.points_after(cursor, order)
+    none => filters.everything()
+  }
+
   query = db_query.build(
     "points",
-    with_own_tags(filter),
-    sort.map(by_own_tags) + default_order(),
+    :all_of([with_own_tags(filter), unseen]),
+    order,
     name => table_for(reader, rows, area, false, name),
     limits: db_query.Limits { max_terms: 1_000, max_depth: 100 },
   )
 
-  page = query.page_in<Found>(edit tx, wanted)
-  Page { items: team.fill_in(reader, edit tx, page.items, zoom), next: page.next }
+  page = query.page_in<Found>(edit tx, PageRequest { limit: wanted.limit })
+  items = team.fill_in(reader, edit tx, page.items, zoom)
+  next = page.next.map(_ => cursors.next(order, field => value_of(items[items.size - 1], field)))
+  Page { items, next }
+}
+
+// Returns what a field that a search can be sorted by holds for this point.
+fn value_of(point: Point, field: Str) -> cursors.Value {
+  match field {
+    "surveyor" => :text(point.surveyor else panic("a team's point has its surveyor"))
+    "id" => :int(point.id)
+    "latitude_e7" => :int(point.latitude_e7)
+    "longitude_e7" => :int(point.longitude_e7)
+    "project" => :text(point.project)
+    "date" => :date(point.date)
+    "name" => :text(point.name)
+    "first_tag" => :text(point.tags.first() else return :null)
+    "last_tag" => :text(point.tags.last() else return :null)
+    "id_if_tagged" => if point.tags.is_empty() { :null } else { :int(point.id) }
+    else => panic("a sort by any other field is refused")
+  }
 }
 
 // These queries look costly enough to compile, which takes longer than it saves. And Postgres reads

@@ -1,0 +1,78 @@
+// The `next` of a page of a team's points, which holds the sort keys of the page's last point.
+//
+// server/db_query's leaves out keys of over 1,000 bytes, and looks the point up again. That fails
+// once its share has ended, when the reader has to be able to go on with what's left.
+import codec
+import error
+import filters { Filter, Sort }
+import json { Json }
+import time { Date }
+
+pub type Value = null | int(Int) | text(Text) | date(Date)
+
+data Key is Json { sort: Text, value: Value }
+
+// The fields in `order` have to pick out one point together. `value_of` gives the last point's.
+pub fn next(order: [Sort], value_of: fn(Str) -> Value) -> Text {
+  keys = without_repeats(order)
+    .map(sort => Key { sort: spelling(sort), value: value_of(field_of(sort)) })
+  codec.base64_url(json.encode(keys))
+}
+
+// Passes the points that come after a `next`. Fails with 400 unless that was made for this order.
+pub fn points_after(cursor: Str, order: [Sort]) -> Filter {
+  sorts = without_repeats(order)
+  keys = json.try_decode<List<Key>>(codec.from_base64(cursor)?.utf8() else "") else []
+  if keys.map(key => key.sort) != sorts.map(spelling) {
+    fail error.bad_request("after has to be the value of next from an earlier page in this order")
+  }
+
+  // A point comes later if it's beyond one key, and ties on all of those before that.
+  var ways = List<Filter>(), ties = List<Filter>()
+  for at, sort in sorts {
+    (is_tied, is_beyond) = compared_with(sort, keys[at].value)
+    ways.push(:all_of(ties + [is_beyond]))
+    ties.push(is_tied)
+  }
+
+  :any_of(ways)
+}
+
+// Returns the tests that a point ties with `last`, and that it comes after it. A null sorts as the
+// largest value, and any comparison with one is false.
+fn compared_with(sort: Sort, last: Value) -> (Filter, Filter) {
+  field = field_of(sort)
+  value: filters.Value = match last {
+    :int(number) => :int(number)
+    :text(text) => :text(text)
+    :date(date) => :date(date)
+    :null => {
+      is_null = Filter.is_null(:field(filters.Name { text: field }))
+      return (is_null, if sort.descending { :none_of([is_null]) } else { filters.no_rows() })
+    }
+  }
+
+  is_beyond: Filter = if sort.descending {
+    filters.compare(field, :less, value)
+  } else {
+    :none_of([filters.compare(field, :at_most, value)])
+  }
+
+  (filters.compare(field, :equal, value), is_beyond)
+}
+
+// Only a field's first use can affect the order, so a `next` has each at most once.
+fn without_repeats(order: [Sort]) -> List<Sort> {
+  var sorts = List<Sort>()
+  for sort in order {
+    if not sorts.any(earlier => earlier.path == sort.path) { sorts.push(sort) }
+  }
+
+  sorts
+}
+
+fn field_of(sort: Sort) -> Text { sort.path.join(".") }
+
+fn spelling(sort: Sort) -> Text {
+  if sort.descending { "-{field_of(sort)}" } else { field_of(sort) }
+}
