@@ -1624,6 +1624,163 @@ test "the server agrees with a plain list of points" (actions: Actions, zoom: Zo
   })
 }
 
+// ## A plain model of shares
+
+// They join in this order, which isn't that of their names' bytes.
+table Mate | spelling: Str {
+  ann      | "ann"
+  bo       | "bo"
+  zoe      | "Zoe"
+}
+
+data Grant { giver: Mate, reader: Mate, project: Word }
+data TeamMark { owner: Mate, id: Int, mark: Mark }
+data TeamModel { points: List<TeamMark> = [], grants: List<Grant> = [] }
+
+type TeamStep = give(Grant) | end(Mate, Grant) | end_given(Mate, SmallId) | delete(Mate, SmallId)
+type TeamSteps = List<TeamStep> where it.size <= 8
+
+// Each surveyor saves one of the three, so their ids always meet.
+type Rounds = List<[Mark; 3]> where 1 <= it.size <= 3
+
+table SortField | spelling: Str {
+  surveyor      | "surveyor"
+  id            | "id"
+  project       | "project"
+  date          | "date"
+  latitude      | "latitude_e7"
+  longitude     | "longitude_e7"
+  tags          | "tags.name"
+}
+
+data SortKey { field: SortField, is_descending: Bool }
+type SortKeys = List<SortKey> where it.size <= 3
+
+// A point with no tags sorts as the largest.
+fn TeamMark.value(self, key: SortKey) -> (Int, Text) {
+  tags = @mark.tags.map(tag => Text(tag.spelling)).sorted()
+  match key.field {
+    :surveyor => (0, @owner.spelling)
+    :id => (@id, "")
+    :project => (0, @mark.project.spelling)
+    :date => (@mark.day, "")
+    :latitude => (@mark.spot.latitude_e7, "")
+    :longitude => (@mark.spot.longitude_e7, "")
+    :tags if tags.is_empty() => (1, "")
+    :tags => (0, tags[if key.is_descending { tags.size - 1 } else { 0 }])
+  }
+}
+
+fn TeamMark.is_before(self, other: TeamMark, keys: [SortKey]) -> Bool {
+  for key in keys {
+    (own, others) = (@value(key), other.value(key))
+    if own != others { return (own < others) != key.is_descending }
+  }
+
+  (@owner.spelling, @id) < (other.owner.spelling, other.id)
+}
+
+fn TeamModel.may_read(self, reader: Mate, point: TeamMark) -> Bool {
+  point.owner == reader
+    or @grants.has(Grant { giver: point.owner, reader, project: point.mark.project })
+}
+
+fn TeamModel.end(edit self, caller: Mate, grant: Grant, clients: [TestClient]) {
+  may_end = @grants.has(grant) and (caller == grant.giver or caller == grant.reader)
+  reply =
+    end_share(clients[Int(caller)], grant.giver.name, grant.project.spelling, grant.reader.name)
+  expect reply.status() == if may_end { 204 } else { 404 }
+  if may_end { @grants.retain(other => other != grant) }
+}
+
+fn TeamModel.step(edit self, step: TeamStep, clients: [TestClient]) {
+  match step {
+    :give(grant) => {
+      reply = share(clients[Int(grant.giver)], grant.project.spelling, grant.reader.name)
+      expect reply.status() == if grant.giver == grant.reader { 400 } else { 201 }
+      if grant.giver != grant.reader { @grants.push_unique(grant) }
+    }
+    :end(caller, grant) => @end(caller, grant, clients)
+    :end_given(caller, nth) => if @grants.get(nth - 1) is some(grant) {
+      @end(caller, grant, clients)
+    }
+    :delete(caller, id) => {
+      _ = clients[Int(caller)].delete("/points/{id}")
+      @points.retain(point => point.owner != caller or point.id != id)
+    }
+  }
+}
+
+fn listing(marks: [TeamMark]) -> Text {
+  marks.map(point => "{point.owner.spelling} {point.id}").join(", ")
+}
+
+fn TeamModel.expect_agreement(self, reader: Mate, client: TestClient, keys: [SortKey], zoom: Zoom) {
+  own_grants = @grants.filter(grant => grant.giver == reader or grant.reader == reader)
+  expect shares_of(client)
+    == own_grants
+      .map(grant => "{grant.giver.spelling} {grant.project.spelling} {grant.reader.spelling}")
+      .sorted()
+
+  for point in @points {
+    reply = client.get("/points/{point.id}?surveyor={point.owner.name}")
+    if @may_read(reader, point) {
+      expect json.decode<Listed>(reply.body)
+        == ModelPoint { owner: :ann, id: point.id, mark: point.mark }.listed()
+    } else {
+      expect reply.status() == 404
+    }
+  }
+
+  var readable = @points.filter(point => @may_read(reader, point))
+  readable.sort_with((first, second) => first.is_before(second, keys))
+  sort = "sort="
+    + keys.map(key => (if key.is_descending { "-" } else { "" }) + key.field.spelling).join(",")
+  expect team_at(client, "/points", "{sort}&limit=1") == listing(readable)
+
+  for spot in Spot.all {
+    inside = readable.filter(point => point.mark.spot.tile(zoom) == spot.tile(zoom))
+    expect team_at(client, "/tiles/{spot.tile(zoom)}/points", "{sort}&limit=3") == listing(inside)
+  }
+
+  for word in Word.all {
+    has_tag = "tags.name%3D{json.quote(word.spelling).percent_encode()}"
+    expect team_at(client, "/points", "{sort}&filter={has_tag}")
+      == listing(readable.filter(point => point.mark.tags.has(word)))
+    expect team_at(client, "/tiles/0/0/0/points", "{sort}&filter=not+{has_tag}")
+      == listing(readable.filter(point => not point.mark.tags.has(word)))
+  }
+}
+
+test "the server agrees with plain lists of points and shares" (
+  rounds: Rounds,
+  first: Word,
+  steps: TeamSteps,
+  keys: SortKeys,
+  zoom: Zoom,
+) {
+  set_time_limit(5m)
+  with_server(() => {
+    clients = Mate.all.map(mate => join(mate.spelling))
+    var model = TeamModel {}
+    for round, marks in rounds {
+      for owner in Mate.all {
+        mark = marks[Int(owner)]
+        _ = save(clients[Int(owner)], mark.sent())
+        model.points.push(TeamMark { owner, id: round + 1, mark })
+      }
+    }
+
+    // These two make sure that something is shared, and that Bo's share doesn't pass Zoe's on.
+    model.step(:give(Grant { giver: :zoe, reader: :bo, project: rounds[0][2].project }), clients)
+    model.step(:give(Grant { giver: :bo, reader: :ann, project: first }), clients)
+    for step in steps { model.step(step, clients) }
+    for reader in Mate.all {
+      model.expect_agreement(reader, clients[Int(reader)], keys, zoom)
+    }
+  })
+}
+
 // ## A plain model of keys
 
 // Each of these differs from the first in one value, or in where one value ends.
@@ -1870,6 +2027,42 @@ test "a surveyor's replies are the same whatever another has saved or deleted" {
 
     _ = names_at(bo, "/points?limit=1&sort=-tags.name")
     _ = names_at(bo, "/tiles/0/0/0/points?limit=1")
+  })
+}
+
+// Returns every reply that Bo gets to the requests that a share could affect.
+fn replies_to_reader(bo: TestClient) -> List<Text> {
+  var paths: List<Text> = ["/shares?"]
+  for id in 1..=5 { paths.push("/points/{id}?surveyor=ann") }
+  for list in ["/points", site_tile] {
+    for sort in ["", "tags.name", "-tags.name", "tags.point_id"] {
+      paths.push("{list}?scope=team&sort={sort}")
+    }
+
+    for filter in [`tags.name in ("secret", "gold")`, "not tags.any()", `project != "Thames"`] {
+      paths.push("{list}?scope=team&filter={filter.percent_encode()}")
+    }
+  }
+
+  var replies = paths.map(path => bo.get(path).body)
+  for path in paths { replies.push(bo.get("{path}&limit=1").body) }
+  for project in ["Thames", "Medway"] { replies.push(end_share(bo, "ann", project, "cy").body) }
+  replies + [share(under("k", bo), "Medway", "ann").body, end_share(bo, "bo", "Medway", "ann").body]
+}
+
+// Ann's private points have the same ids as Bo's and Cy's, whose tags they mustn't be taken for.
+test "a reader's replies are the same whatever else the giver has saved or shared" {
+  with_server(() => {
+    (ann, bo, cy) = with_a_site()
+    for _ in 0..5 { _ = save(cy, Sent { ..place_a, project: "Medway" }) }
+    _ = (share(ann, "Thames", "bo"), share(cy, "Medway", "bo"))
+    before = replies_to_reader(bo)
+
+    _ = save(under("k", ann), Sent { ..place_a, project: "Medway", tags: ["gold"] })
+    _ = (share(ann, "Thames", "cy"), share(ann, "Medway", "cy"), share(cy, "Medway", "ann"))
+    expect replies_to_reader(bo) == before
+    for id in 2..=4 { expect ann.delete("/points/{id}").status() == 204 }
+    expect replies_to_reader(bo) == before
   })
 }
 
