@@ -14,6 +14,7 @@ import ./access { Points, Surveyor }
 import ./parameters
 import ./points { Point, View }
 import ./projection { Latitude, Longitude, WorldPixel }
+import ./team
 import ./team_search
 import ./tiles { Pair, Tile, Zoom }
 
@@ -54,13 +55,12 @@ fn list_tile(
   paging: Paging,
 ) -> Page<Point> {
   // The search is limited to the tile that the path names.
-  claim before to_query(_, area, _, _) {
-    tiles.tile_at(zoom, x, y) is some(named)
-      and every pixel: WorldPixel { verdict(area, pixel) == some(named.bounds().has(pixel)) }
-  }
+  claim before to_query(_, area, _, _) { passes_just_tile(area, zoom, x, y) }
+  claim before team_search.read_page(_, _, area, _, _, _, _) { passes_just_tile(area, zoom, x, y) }
 
   // Its points are placed at that tile's zoom.
   claim before points.fill_in(_, _, _, level) { level == some(zoom) }
+  claim before team.fill_in(_, _, _, level) { level == some(zoom) }
 
   parameters.allow_only(request, ["filter", "sort", "limit", "after", "scope"])
   tile = error.found(tiles.tile_at(zoom, x, y))
@@ -197,6 +197,11 @@ fn table_for(surveyor: Surveyor, area: Filter, name: Str) -> db_query.Table {
 // depends on anything else.
 spec fn verdict(area: Filter, pixel: WorldPixel) -> Bool? {
   filters.meaning(area, name => stored_value(pixel, name), (_, _) => none)
+}
+
+spec fn passes_just_tile(area: Filter, zoom: Zoom, x: Int, y: Int) -> Bool {
+  tiles.tile_at(zoom, x, y) is some(named)
+    and every pixel: WorldPixel { verdict(area, pixel) == some(named.bounds().has(pixel)) }
 }
 
 pub spec fn passes_same_pixels(first: Filter, second: Filter) -> Bool {

@@ -23,6 +23,8 @@ pub fn read_page(
   wanted: PageRequest,
   zoom: Zoom?,
 ) -> Page<Point> {
+  claim before table_for(_, _, given, _, _) { search.passes_same_pixels(given, area) }
+
   tune_planner(edit tx)
   rows = searched_points(reader, edit tx)
 
@@ -76,6 +78,9 @@ fn tune_planner(edit tx: Tx) {
 
 // Adds to each test of a point's tags that the tag has the same owner as the point.
 fn with_own_tags(filter: Filter) -> Filter {
+  // Otherwise a search could find a point by the tags of a private one that has the same id.
+  claim checks_each_owner(result)
+
   match filter {
     :all_of(parts) => :all_of(parts.map(with_own_tags))
     :any_of(parts) => :any_of(parts.map(with_own_tags))
@@ -184,5 +189,26 @@ fn table_for(
       key: ["point_id", "name"],
     )
     else => panic("no relation leads to another table")
+  }
+}
+
+// ## Proofs
+
+// Whether each test of related rows, however deep, needs them to have the owner of the row that
+// the relation starts from.
+spec fn checks_each_owner(filter: Filter) -> Bool {
+  match filter {
+    :all_of(parts) | :any_of(parts) | :none_of(parts) => {
+      every at in 0..parts.size { checks_each_owner(parts[at]) }
+    }
+    :exists(relation, :all_of([:compare(:field(inner), :equal, :field(outer)), test])) => {
+      inner.text == "surveyor_id"
+        and inner.levels_up == 0
+        and outer.text == "surveyor_id"
+        and outer.levels_up == relation.levels_up + 1
+        and checks_each_owner(test)
+    }
+    :exists(_, _) => false
+    :compare(_, _, _) | :one_of(_, _) | :is_null(_) => true
   }
 }
