@@ -68,11 +68,15 @@ fn value_of(point: Point, field: Str) -> cursors.Value {
   }
 }
 
-// These queries look costly enough to compile, which takes longer than it saves. And Postgres reads
-// the reader's shares again for every point, unless it has room to keep them in a hash table.
+// - If Postgres guesses that there are few points, a merge join may match them with tags by their
+//   owner alone, and then compare every pair. A hash join uses the id too.
+// - It reads the reader's shares again for every point, unless it has room to hash them.
+// - These queries look costly enough to compile, which takes longer than it saves.
 fn tune_planner(edit tx: Tx) {
   _ = tx.one<Text>("""
-    select set_config('jit', 'off', true) || set_config('hash_mem_multiplier', '8', true)
+    select set_config('enable_mergejoin', 'off', true)
+      || set_config('hash_mem_multiplier', '8', true)
+      || set_config('jit', 'off', true)
     """)
 }
 

@@ -12,7 +12,7 @@ sql() { psql -q -v ON_ERROR_STOP=1 "$DATABASE_URL" -c "$1"; }
 
 surveyors=(newcomer beginner veteran)
 declare -A tokens
-for name in "${surveyors[@]}"; do
+for name in "${surveyors[@]}" reader; do
   tokens[$name]=$(curl -fsS "$URL/join" --json "{\"name\": \"$name\", \"password\": \"a long password\"}" |
     sed 's/.*"token":"\([^"]*\)".*/\1/')
 done
@@ -52,13 +52,19 @@ check() {
 
 check newcomer /points 'not tags.name = "new"' '' ''
 
-# Each way to ask about tags has to get its answer, for each surveyor and from both lists.
+# Each way to ask about tags has to get its answer from both lists, for each surveyor, and for a
+# reader who has been given just that surveyor's new project.
 all=$(seq 20001 21000)
 odd=$(seq 20001 2 22000)
 even=$(seq 20002 2 22000)
 for name in "${surveyors[@]}"; do
-  for path in /points /tiles/1/1/1/points; do
-    in_project() { check "$name" "$path" "project = \"new\" and ($1)" "$2" "$3"; }
+  sql "truncate share"
+  curl -fsS -o /dev/null -H "Authorization: Bearer ${tokens[$name]}" "$URL/shares" \
+    --json '{"project": "new", "with": "reader"}'
+
+  for path in {/points,/tiles/1/1/1/points}'?scope='{mine,team}; do
+    if [[ $path = *team ]]; then caller=reader; else caller=$name; fi
+    in_project() { check "$caller" "$path" "project = \"new\" and ($1)" "$2" "$3"; }
 
     in_project 'tags.name = "new 1"' -id "$(seq 39999 -2 38001)"
     in_project 'tags.name = "new 0" and tags.name = "new 1"' '' ''

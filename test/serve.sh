@@ -1,6 +1,7 @@
 #!/bin/bash
 # Runs two copies of the built server on one database. They take the largest point there can be,
-# and then many saves at once, and each copy has to find what both have saved, and know its retries.
+# and then many saves at once, and each copy has to find what both have saved, and know its retries
+# and shares.
 set -e -o pipefail
 
 other="http://127.0.0.1:$((PORT + 1))"
@@ -60,3 +61,12 @@ for n in $(seq 25); do
   expect "replies with the next id" "$(count "\"id\":$((101 + n))," < replies.json)" 4
 done
 expect "points that were retried" "$(as_ann "$other/tiles/1/1/1/points" | count '"id"')" 25
+
+# A share that's given or ended on one copy takes effect on the other at once.
+bo=$(curl -fsS "$URL/join" --json '{"name": "bo", "password": "a long password"}' |
+  sed 's/.*"token":"\([^"]*\)".*/Authorization: Bearer \1/')
+seen_by_bo() { curl -fsS -H "$bo" "$other/points?scope=team" | { count '"id"' || true; }; }
+as_ann "$URL/shares" --json '{"project": "grid", "with": "bo"}' > /dev/null
+expect "points that are shared" "$(seen_by_bo)" 100
+as_ann -X DELETE "$URL/shares?from=ann&with=bo&project=grid"
+expect "points after the share has ended" "$(seen_by_bo)" 0
