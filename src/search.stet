@@ -42,7 +42,12 @@ fn list_points(
   paging: Paging,
 ) -> Page<Point> {
   parameters.allow_only(request, ["filter", "sort", "limit", "after", "scope", "zoom"])
-  read_page(surveyor, filters.everything(), search.to_filter(), search, paging, view.zoom)
+  if search.scope is :team {
+    return read_team_page(surveyor, filters.everything(), search, paging, view.zoom)
+  }
+
+  query = to_query(surveyor, filters.everything(), search.to_filter(), search.sort)
+  read_page(surveyor, query, paging, view.zoom)
 }
 
 fn list_tile(
@@ -64,33 +69,31 @@ fn list_tile(
 
   parameters.allow_only(request, ["filter", "sort", "limit", "after", "scope"])
   tile = error.found(tiles.tile_at(zoom, x, y))
-  read_page(surveyor, is_in(tile), point_by_point(search.to_filter()), search, paging, zoom)
+  if search.scope is :team {
+    return read_team_page(surveyor, is_in(tile), search, paging, zoom)
+  }
+
+  query = to_query(surveyor, is_in(tile), point_by_point(search.to_filter()), search.sort)
+  read_page(surveyor, query, paging, zoom)
 }
 
-fn read_page(
-  surveyor: Surveyor,
+fn read_page(surveyor: Surveyor, query: Query, paging: Paging, zoom: Zoom?) -> Page<Point> {
+  in_turn(tx => {
+    var page = query.page_in<Point>(edit tx, paging.page())
+    points.fill_in(surveyor, edit tx, edit page.items, zoom)
+    page
+  })
+}
+
+fn read_team_page(
+  reader: Surveyor,
   area: Filter,
-  filter: Filter,
   search: Search,
   paging: Paging,
   zoom: Zoom?,
 ) -> Page<Point> {
-  match search.scope {
-    :mine => {
-      query = to_query(surveyor, area, filter, search.sort)
-      in_turn(tx => {
-        var page = query.page_in<Point>(edit tx, paging.page())
-        points.fill_in(surveyor, edit tx, edit page.items, zoom)
-        page
-      })
-    }
-    :team => {
-      sort = filters.parse_sort(search.sort)
-      in_turn(
-        tx => team_search.read_page(surveyor, edit tx, area, filter, sort, paging.page(), zoom)
-      )
-    }
-  }
+  (filter, sort) = (search.to_filter(), filters.parse_sort(search.sort))
+  in_turn(tx => team_search.read_page(reader, edit tx, area, filter, sort, paging.page(), zoom))
 }
 
 // The test that the database makes of each point's stored pixel.
@@ -143,7 +146,7 @@ fn Search.to_filter(self) -> Filter {
 
 // Passes the same points, since no id is negative. But under an `or`, Postgres may look up each
 // point's tags, where a join would read all of the surveyor's again for every tile on the screen.
-fn point_by_point(take filter: Filter) -> Filter {
+pub fn point_by_point(take filter: Filter) -> Filter {
   :any_of([filter, filters.compare("id", :less, :int(0))])
 }
 

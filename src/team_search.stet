@@ -6,7 +6,7 @@ import filters { Filter, Name, Sort }
 import sql { Row }
 import server/db { Page, PageRequest, Tx }
 import server/db_query { Query }
-import ./access { Surveyor, TeamPoint }
+import ./access { Surveyor, TeamPoint, TeamTag }
 import ./cursors
 import ./points { Point }
 import ./search
@@ -23,14 +23,36 @@ pub fn read_page(
   wanted: PageRequest,
   zoom: Zoom?,
 ) -> Page<Point> {
-  claim before table_for(_, _, given, _, _) { search.passes_same_pixels(given, area) }
+  claim before table_for(_, given, _, _) { search.passes_same_pixels(given, area) }
 
   tune_planner(edit tx)
-  rows = searched_points(reader, edit tx)
+  (owners, projects) = given_to(reader, edit tx)
+  var rows = Rows {
+    points: searched_points(reader, owners, projects),
+    tags: access.team_tags(reader),
+  }
 
   // This refuses what a search of one's own points would, including the fields that the rewriting
   // uses. Once that has passed, the terms that the rewriting adds don't count against the limits.
-  _ = db_query.build("points", filter, sort, name => table_for(reader, rows, area, true, name))
+  _ = db_query.build("points", filter, sort, name => table_for(rows, area, true, name))
+
+  // Postgres tests all of the area's points before it sorts them. For a few, it's quicker to look
+  // up each one's tags, and for many, to read all of their owners' tags once.
+  var planned = filter
+  if may_name_tags(filter) {
+    all = db_query.build(
+      "points",
+      filters.everything(),
+      [],
+      name => table_for(rows, area, true, name),
+    )
+    if is_crowded(all, edit tx) {
+      rows.tags = rows.tags.where("surveyor_id = any({owners})")
+    } else {
+      planned = search.point_by_point(filter)
+    }
+  }
+
   order = sort.map(by_own_tags) + default_order()
   unseen = match wanted.after {
     some(cursor) => cursors.points_after(cursor, order)
@@ -39,9 +61,9 @@ pub fn read_page(
 
   query = db_query.build(
     "points",
-    :all_of([with_own_tags(filter), unseen]),
+    :all_of([with_own_tags(planned), unseen]),
     order,
-    name => table_for(reader, rows, area, false, name),
+    name => table_for(rows, area, false, name),
     limits: db_query.Limits { max_terms: 1_000, max_depth: 100 },
   )
 
@@ -49,6 +71,15 @@ pub fn read_page(
   items = team.fill_in(reader, edit tx, page.items, zoom)
   next = page.next.map(_ => cursors.next(order, field => value_of(items[items.size - 1], field)))
   Page { items, next }
+}
+
+fn may_name_tags(filter: Filter) -> Bool { filter.paths()?.has(["tags"]) else true }
+
+data Numbered is Row { id: Int }
+
+// Looking up the tags of this many points takes a second or two.
+fn is_crowded(query: Query, edit tx: Tx) -> Bool {
+  tx.one<Int>("select id from {query.rows<Numbered>()} offset 200000 limit 1") is not none
 }
 
 // Returns what a field that a search can be sorted by holds for this point.
@@ -126,13 +157,19 @@ data Searched is Row {
 // A longer list of projects isn't worth sending with every query.
 const max_listed = 1_000
 
+// Returns the ids of those whose points the reader may have, and the projects that they've shared.
+fn given_to(reader: Surveyor, edit tx: Tx) -> (List<Text>, List<Text>) {
+  given = access.own_shares(reader).read_only().where("reader_id = {reader.id}")
+  givers = tx.all<Text>("select distinct giver_id from {given}")
+  (
+    givers + [reader.id],
+    tx.all<Text>("select distinct project from {given} limit {max_listed + 1}"),
+  )
+}
+
 // Postgres may not have sampled a teammate's points yet, so this has no join that it could plan
 // badly. It drops the one with the tags unless the search is sorted by them.
-fn searched_points(reader: Surveyor, edit tx: Tx) -> sql.Rows<Searched> {
-  given = access.own_shares(reader).read_only().where("reader_id = {reader.id}")
-  owners = tx.all<Text>("select distinct giver_id from {given}") + [reader.id]
-  projects = tx.all<Text>("select distinct project from {given} limit {max_listed + 1}")
-
+fn searched_points(reader: Surveyor, owners: [Text], projects: [Text]) -> sql.Rows<Searched> {
   // The `where` leaves nothing out. It lets Postgres use its indexes to skip other points.
   """
     select point.*, tags.*,
@@ -150,19 +187,15 @@ fn searched_points(reader: Surveyor, edit tx: Tx) -> sql.Rows<Searched> {
     """
 }
 
-fn table_for(
-  reader: Surveyor,
-  rows: sql.Rows<Searched>,
-  area: Filter,
-  is_for_client: Bool,
-  name: Str,
-) -> db_query.Table {
+data Rows { points: sql.Rows<Searched>, tags: sql.Rows<TeamTag> }
+
+fn table_for(rows: Rows, area: Filter, is_for_client: Bool, name: Str) -> db_query.Table {
   from rows
   claim if succeeds and name == "points" { search.passes_same_pixels(result.rule, area) }
 
   match name {
     "points" => db_query.table(
-      rows,
+      rows.points,
       fields: [
         db_query.column("surveyor", :text),
         db_query.column("id", :int),
@@ -183,7 +216,7 @@ fn table_for(
       relations: [db_query.relation("tags", "id", "tags", "point_id")],
     )
     "tags" => db_query.table(
-      access.team_tags(reader),
+      rows.tags,
       fields: [
         db_query.column("point_id", :int),
         db_query.column("name", :text),

@@ -62,6 +62,7 @@ search 1 /points 'surveyor = "bo"'
 check 200 1000 '/tiles/0/0/0/points?scope=team'
 check 200 1 '/tiles/1/1/1/points?scope=team'
 search 1 /tiles/0/0/0/points 'tags.name = "rare"'
+search 1000 /tiles/0/0/0/points 'tags.any()'
 
 # A viewer asks for a screenful of tiles at once, and none may be turned away.
 curl -fsS --no-progress-meter --fail-early --parallel --parallel-immediate -o 'tile-#1-#2.json' -H "$bo" \
