@@ -1,7 +1,9 @@
 # Notes
 
 ## Open questions
-None.
+- **Which way do ties go after a descending sort?** In `team` they're always by `surveyor` and then
+  `id`, ascending, as the ticket's default order is. In `mine`, which has to stay as it was, they
+  follow the last sort key, so `sort=-date` puts a day's highest id first.
 
 ## What must always hold
 1. At every zoom from 0 to 24, every point that I may read is in exactly one tile: its global pixel
@@ -31,6 +33,8 @@ None.
 - The fixed-point arithmetic defines the pixel, even where the true formula differs. It does at
   ±68.6350268°, ±73.9736167° and ±76.3168124°, which are less than a billionth of a pixel past a
   row's edge at zoom 24. They keep the row nearer the equator, since no saved point may move.
+- A sort by `tags.name` goes by a point's least tag, or its greatest if it's descending. A point
+  with no tags sorts as the largest.
 - A share covers only its giver's points, even if others have a project of the same name.
 - Names and projects are ordered by their bytes, as their owners spelled them, so Zoe is before ann.
 - A share is refused for its project first, then for its name, and last for the limit. Shares that
@@ -55,6 +59,7 @@ None.
   that they don't take. A point's delete refuses only `surveyor`. The others ignore any query.
 - If a page's last point has over 1,000 bytes in the fields that it's sorted by, and is then deleted,
   its `next` gets 400 in the scope `mine`. In `team`, a `next` always goes on with what's left.
+- A `next` is only for the scope and the sort that it came from.
 - The join code is checked before anything else in a sign-up, so its 403 is the same for any name or
   password. It's never in a reply or the log. Without JOIN_CODE, `join_code` is ignored.
 - A password has at least 8 characters. A token lasts 30 days, and a surveyor has at most 20.

@@ -37,10 +37,17 @@ Both answer with:
       "date":"2027-01-07","name":"","tags":["statue"],"placement":{"zoom":18,
       "pixel":{"x":59596526,"y":26431081},"tile":{"x":232798,"y":103246},"offset":{"x":238,"y":105}}}]}
 
-To upgrade, stop the older copies before you start this one, since they don't know its keys or
-JOIN_CODE. They won't start again on the upgraded database. The keys of saves from before this
-upgrade are forgotten, so a retry of one of those saves its point again. From the first release, the
-upgrade takes about 25 s for each million points.
+Points are private, until you share their project with a teammate who has joined:
+
+    curl -H "$auth" 127.0.0.1:8080/shares --json '{"project": "Shibuya", "with": "bo"}'
+
+Bo then adds `scope=team` to a search or a tile's fetch, and gets those points along with his own.
+
+To upgrade, stop the older copies before you start this one. They don't know shares, and would take
+a delete that names a `surveyor` for one of the caller's own points. Those from before JOIN_CODE
+won't start again on the upgraded database. The keys of their saves are forgotten, so a retry of one
+of those saves its point again. From the first release, the upgrade takes about 25 s for each
+million points.
 
 ## Routes
 
@@ -50,10 +57,13 @@ upgrade takes about 25 s for each million points.
 | `POST /login` | Takes a `name` and a `password`, and returns a `token` |
 | `POST /logout` | Ends that token's session |
 | `POST /points` | Saves a point. Send an `Idempotency-Key` header to make retries safe |
-| `GET /points/:id` | Returns a point, with its `placement` if you give a `zoom` |
-| `DELETE /points/:id` | Deletes a point |
+| `GET /points/:id` | Returns a point, with its `placement` if you give a `zoom`. Give its `surveyor` for one that's shared with you |
+| `DELETE /points/:id` | Deletes one of your own points. With a `surveyor`, it gets 400 |
 | `GET /points` | Searches your points, with their placements if you give a `zoom` |
 | `GET /tiles/:zoom/:x/:y/points` | Lists your points in a tile. Tile 0/0 is in the north-west |
+| `POST /shares` | Lets the surveyor named in `with` read your points in a `project`, whenever they're saved |
+| `GET /shares` | Lists the shares that you've given or been given, by `from`, `project` and `with`. It takes `limit` and `after` |
+| `DELETE /shares` | Ends the share that has the query's `from`, `with` and `project`. Either of its surveyors may |
 | `GET /healthz` | Says that the server is up |
 
 A point needs `latitude_e7` (±90°), `longitude_e7` (±180°), a `date` and a `project` of up to 200
@@ -65,16 +75,28 @@ time, the same point under it gets 201 and the first reply, or 409 `already_done
 Another point gets 409 `key_reused`. A delete may have a key too, which lasts a day, and may be the
 same as any save's.
 
-Both lists take these:
+A share is one-way, only lets its reader read, and can't be passed on. Its project has to match
+exactly, and names match as they do at sign-in. An unknown name gets 404 `no_such_surveyor`. You may
+have given 1,000 at a time, and one more gets 409 `too_many_shares`. A reader can tell from gaps in
+your points' ids that you've saved others.
+
+Both lists of points take these:
+- `scope` is `mine` by default. `team` adds the points that are shared with you, and gives every
+  point a `surveyor`, which `filter` and `sort` may name too. Two of them may have the same `id`.
 - `filter` compares `project`, `date`, `tags.name`, `name`, `id`, `latitude_e7` or `longitude_e7`,
   by `=`, `!=`, `<`, `<=`, `>`, `>=`, `in (…)`, `contains`, `starts_with` or `like`, joined by
   `and`, `or` and `not`. To find points that lack a tag, write `not tags.name = "statue"`.
 - `sort` lists fields, as in `-date,project`. By default, points are in the order they were saved.
+  In `team` they're ordered by `surveyor` and then `id`, which also break ties.
 - `limit` is a page's size, which is 1,000 at most and by default. Pass a page's `next` as `after`
   for the one that follows. The last page has no `next`.
 
-`GET /points` also takes `zoom`, and `GET /points/:id` takes only that. On these three routes, any
-other query parameter gets 400, with its name in `field`.
+`GET /points` also takes `zoom`, and `GET /points/:id` takes only that and `surveyor`. On these three
+routes, `GET /shares` and `DELETE /shares`, any other query parameter gets 400, with its name in
+`field`.
+
+A page in `team` sorts all of the points that match, which takes about a second for a million, or
+six if it's by their tags. A narrow filter or a small tile takes far less.
 
 ## What's proved
 
@@ -88,10 +110,14 @@ For every coordinate in range and every zoom from 0 to 24:
 - The column is the exact one for the longitude, rounded down. 180° east is in the last.
 
 And on the way to and from the database:
-- The filter that a tile's fetch builds passes the pixels of the tile in its path, and no others.
-  So it passes a point's pixel exactly when the point is drawn in that tile. The library that builds
-  the query is given that filter as its rule for the points. That this query is the one that's run,
-  and that its SQL means the same, is only tested.
+- In either scope, the filter that a tile's fetch builds passes the pixels of the tile in its path,
+  and no others. So it passes a point's pixel exactly when the point is drawn in that tile. The
+  library that builds the query is given that filter as its rule for the points. That this query is
+  the one that's run, and that its SQL means the same, is only tested.
+- Once a team's filter has been rewritten, each test of tags in it, however deeply nested, needs the
+  tag to have the point's owner. That's what keeps out the tags of a private point with the same id.
+  That the rewritten filter is the one that's run, and that it otherwise means the same, is only
+  tested.
 - The function that inserts a point is given the projection's pixel for its coordinates. The proof
   doesn't see the SQL, which the constraints below check.
 - When points that were read get their placements, each gets the one for its own coordinates. In a
@@ -107,9 +133,11 @@ And in the order of a request's steps:
 ## What's checked
 
 By the compiler:
-- A statement takes its tables from src/access.stet, which gives it only the caller's rows.
-- Only the functions listed in src/main.stet write points, tags, saves' keys or the quota's row, and
-  no update of theirs sets the quota's count.
+- A statement takes its tables from src/access.stet. Of the points, tags, keys and quotas, that lets
+  a request write only the caller's. Its rules for shares, and for reading others' points and tags,
+  are written by hand and are only tested.
+- Only the functions listed in src/main.stet write points, tags, shares, saves' keys or the quota's
+  row, and no update of theirs sets the quota's count.
 - Only the account routes and the health check are open to a stranger.
 
 At run time:
@@ -127,9 +155,14 @@ At run time:
 - That the row is the true Mercator formula's. It's compared with 60-digit values and with floats.
 - That a tile's fetch or a search returns the right points. The server is compared with a plain list
   over generated saves and deletes, and is tried on a tile's first and last pixels.
-- That only a point's surveyor can see or delete it, and that one surveyor's replies are the same
-  whatever another has saved or deleted, under any key. That leaves out how long a reply takes, which
-  does depend on others' data and load. Anyone who may join can also learn that a name is taken.
+- That only a point's surveyor can delete or share it, and that nobody else sees it without a share.
+  The server is compared with plain lists over generated points, shares, sorts and pages.
+- That one surveyor's replies are the same whatever another has saved, deleted or shared that isn't
+  shared with them, under any key. That leaves out how long a reply takes, which does depend on
+  others' data and load. Anyone who may join, or has joined, can also learn that a name is taken.
+- That a share's end takes effect at once on every copy, that an earlier `next` goes on, and that
+  shares at the same moment can't pass their limit.
+- That searches and a screenful of tiles are answered with a million points shared.
 - That a point comes back as it was sent, and that a retry doesn't save it twice. Keys are compared
   with a plain list over generated saves, deletes, pauses and restarts.
 - That a deleted point leaves under 1 KB and none of its text, and that its keys are cleared away.

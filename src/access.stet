@@ -1,5 +1,6 @@
 // Which rows a caller may reach. A statement takes each table from one of these functions, and the
-// library adds the owner's condition, so a handler can't forget it.
+// library adds the owner's condition, so a handler can't forget it. Shares and a team's rows have
+// no one owner, so their conditions are written out here.
 
 import sql { Row }
 import time { Date }
