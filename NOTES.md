@@ -1,9 +1,10 @@
 # Notes
 
 ## Open questions
-- **Which way do ties go after a descending sort?** In `team` they're always by `surveyor` and then
-  `id`, ascending, as the ticket's default order is. In `mine`, which has to stay as it was, they
-  follow the last sort key, so `sort=-date` puts a day's highest id first.
+- **Should `GET /tags?scope=team` have the tags on a teammate's private points?** The ticket adds
+  "the tags of the teammates who share with me", but rule 6 says that no reply to me depends on the
+  points that they aren't sharing. Rule 6 stands, so only the points in a project that's shared with
+  me add to the names and the counts.
 
 ## What must always hold
 1. At every zoom from 0 to 24, every point that I may read is in exactly one tile: its global pixel
@@ -24,7 +25,10 @@
 10. A point that I've deleted leaves under 1 KB, and no copy of its project, name or tags.
 11. With a join code set, nobody gets an account without it.
 12. Only I can delete or share my points.
-13. No request that starts after a share has ended shows its reader those points.
+13. No request that starts after a share has ended shows its reader those points, or counts their
+    tags.
+14. Once a save or a delete has been answered, my list of tags has each tag on my points once, with
+    the right count, and no tag whose last point is gone.
 
 ## Other rules
 - A point on the line between two pixels belongs to the one east or south of it.
@@ -33,6 +37,8 @@
 - The fixed-point arithmetic defines the pixel, even where the true formula differs. It does at
   ±68.6350268°, ±73.9736167° and ±76.3168124°, which are less than a billionth of a pixel past a
   row's edge at zoom 24. They keep the row nearer the equator, since no saved point may move.
+- In `mine`, ties follow the last sort key, so `sort=-date` puts a day's highest id first. In `team`
+  they're always by `surveyor` and then `id`, ascending.
 - A sort by `tags.name` goes by a point's least tag, or its greatest if it's descending. A point
   with no tags sorts as the largest.
 - A share covers only its giver's points, even if others have a project of the same name.
@@ -55,8 +61,9 @@
   server library, which does that during about one in 16 of the later deletes that have a key.
 - A point's tags come back sorted by their bytes, with repeats removed.
 - `contains`, `starts_with` and `like` ignore the case of A to Z, and of no other letters. `=` is exact.
-- The three routes that read points, `GET /shares` and `DELETE /shares` refuse a query parameter
-  that they don't take. A point's delete refuses only `surveyor`. The others ignore any query.
+- The three routes that read points, `GET /tags`, `GET /shares` and `DELETE /shares` refuse a query
+  parameter that they don't take. A point's delete refuses only `surveyor`. The others ignore any
+  query.
 - If a page's last point has over 1,000 bytes in the fields that it's sorted by, and is then deleted,
   its `next` gets 400 in the scope `mine`. In `team`, a `next` always goes on with what's left.
 - A `next` is only for the scope and the sort that it came from.
@@ -64,6 +71,6 @@
   password. It's never in a reply or the log. Without JOIN_CODE, `join_code` is ignored.
 - A password has at least 8 characters. A token lasts 30 days, and a surveyor has at most 20.
 - A surveyor may keep 1,000,000 points. One more gets 409 `too_many_points`, until they delete some.
-- A search or a tile's fetch gets 504 after 10 s. Each copy of the server runs four at once for one
-  surveyor, and 13 in all, which is three fewer than its connections to the database (SQL_POOL). Any
-  more wait for up to 5 s, and then get 429 `busy`.
+- A search, a tile's fetch or a list of tags gets 504 after 10 s. Of those together, each copy of the
+  server runs four at once for one surveyor, and 13 in all, which is three fewer than its connections
+  to the database (SQL_POOL). Any more wait for up to 5 s, and then get 429 `busy`.
