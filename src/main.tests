@@ -1405,6 +1405,21 @@ test "a team's search tells apart points that have the same id" {
   })
 }
 
+test "after a descending sort, one's own ties go down by id, and a team's go up" {
+  with_server(() => {
+    ann = join("ann")
+    for id in 1..=4 { _ = save(ann, Sent { ..place_a, name: "{id}" }) }
+    _ = ann.delete("/points/2")
+    for path in ["/points", site_tile] {
+      for limit in [1, 1_000] {
+        expect names_at(ann, "{path}?limit={limit}&sort=-date") == "4 3 1"
+        expect names_at(ann, "{path}?limit={limit}&sort=-date,project") == "1 3 4"
+        expect team_at(ann, path, "limit={limit}&sort=-date") == "ann 1, ann 3, ann 4"
+      }
+    }
+  })
+}
+
 test "a share can't be passed on, and a next goes on without it once it has ended" {
   with_server(() => {
     (ann, bo, cy) = with_a_site()
