@@ -877,7 +877,7 @@ fn taken_by(route: Str) -> List<Known> {
     "/points" => [:filter, :sort, :limit, :after, :scope, :zoom]
     "/tiles/:zoom/:x/:y/points" => [:filter, :sort, :limit, :after, :scope]
     "/points/:id" => [:zoom, :surveyor]
-    "/shares" => [:limit, :after]
+    "/shares" | "/tags" => [:limit, :after]
     else => panic("which parameters does {route} take?")
   }
 }
@@ -1533,6 +1533,112 @@ test "a team's search has the same fields and limits as one's own" {
   })
 }
 
+// ## Listing tags
+
+data SeenTag is Json { name: Text, count: Int }
+data TagPage is Json { items: List<SeenTag>, next: Text? }
+
+// Returns the tags on every page, as in "bridge ×2, kerb ×1 | wall ×1". A bar begins a new page.
+fn tags_of(surveyor: TestClient, query: Str = "", first_after: Str = "") -> Text {
+  var pages = List<Text>(), after = Text(first_after)
+  loop {
+    reply = surveyor.get("/tags?{query}&after={after}")
+    page = json.try_decode<TagPage>(reply.body) else panic("not a page: {reply.body}")
+    pages.push(page.items.map(tag => "{tag.name} ×{tag.count}").join(", "))
+    after = page.next else return pages.join(" | ")
+  }
+}
+
+// Returns Ann, Bo and Cy. Nothing is shared yet.
+fn with_tags() -> (TestClient, TestClient, TestClient) {
+  (ann, bo, cy) = (join("ann"), join("bo"), join("cy"))
+  _ = save(ann, Sent { ..place_a, tags: ["wall", "bridge"] })
+  _ = save(ann, Sent { ..place_a, tags: ["bridge", "bridge", "Bridge"] })
+  _ = save(ann, place_a)
+  _ = save(bo, Sent { ..place_a, tags: ["kerb", "bridge"] })
+  _ = save(bo, Sent { ..place_a, tags: ["é"] })
+  (ann, bo, cy)
+}
+
+test "a surveyor's tags are listed once each, with how many of their points have them" {
+  with_server(() => {
+    (ann, bo, cy) = with_tags()
+    listed = ann.get("/tags")
+    expect listed.status() == 200
+    expect listed.body
+      == `{"items":[{"name":"Bridge","count":1},{"name":"bridge","count":2},{"name":"wall","count":1}]}`
+    expect tags_of(bo) == "bridge ×1, kerb ×1, é ×1"
+    expect cy.get("/tags").body == `{"items":[]}`
+  })
+}
+
+test "tags that differ in any way are separate, and go by their bytes whatever the database's order" {
+  names: List<Text> = [
+    " manhole",
+    "\"\\",
+    "Manhole",
+    "Zoo",
+    "e\u{301}",
+    "man hole",
+    "manhole",
+    "manhole ",
+    "é",
+    "\u{FFFD}",
+    "📍".repeat(100),
+    "📎",
+  ]
+  with_server(() => {
+    run_sql(`alter table tag alter name type text collate "en-x-icu"`)
+    ann = join("ann")
+    _ = save(ann, Sent { tags: names.reversed() })
+    expect tags_of(ann, "limit=1") == names.map(name => "{name} ×1").join(" | ")
+  })
+}
+
+test "a next goes on with the tags that are left, even if its page's last one is gone" {
+  with_server(() => {
+    (ann, _, _) = with_tags()
+    expect tags_of(ann, "limit=2") == "Bridge ×1, bridge ×2 | wall ×1"
+    expect tags_of(ann, "limit=3") == "Bridge ×1, bridge ×2, wall ×1"
+    next = ann.get("/tags?limit=1").text_at("next")
+    expect ann.delete("/points/2").status() == 204
+    expect tags_of(ann, "limit=1", next) == "bridge ×1 | wall ×1"
+    expect ann.delete("/points/1").status() == 204
+    expect tags_of(ann, "limit=1", next) == ""
+  })
+}
+
+test "a list of tags has every save and delete that's been answered, while others are under way" {
+  with_server(() => {
+    ann = join("ann")
+    _ = simulate(only: [], () => tasks.map_index(4, n => {
+      id = save(ann, Sent { tags: ["own {n}", "wall"] })
+      expect tags_of(ann).contains("own {n} ×1")
+      if n % 2 == 0 {
+        expect ann.delete("/points/{id}").status() == 204
+        expect not tags_of(ann).contains("own {n}")
+      }
+
+      id
+    }))
+
+    expect tags_of(ann) == "own 1 ×1, own 3 ×1, wall ×2"
+  })
+}
+
+test "a list of tags needs a sign-in, and parameters that make sense" {
+  with_server(() => {
+    ann = join("ann")
+    expect anonymous().get("/tags").status() == 401
+    expect refusal_of(ann.get("/tags?zoom=3")) == "400 zoom"
+    expect refusal_of(ann.get("/tags?limit=0")) == "400 limit"
+    for query in ["limit=1001", "after=nonsense"] {
+      (tags, points) = (ann.get("/tags?{query}"), ann.get("/points?{query}"))
+      expect (tags.status(), tags.body) == (points.status(), points.body)
+    }
+  })
+}
+
 // ## A plain model
 
 // These pixels at zoom 24 were worked out apart from the server, in Python. The first two are on
@@ -1586,8 +1692,20 @@ fn expect_finds(surveyor: TestClient, path: Str, expected: [ModelPoint]) {
   expect (path, found) == (path, expected.map(point => point.listed()))
 }
 
+// Returns what `tags_of` should for these points, with one tag on each page.
+fn tally(marks: [Mark]) -> Text {
+  var pages = List<Text>()
+  for word in [Word.upper, :lower, :accented] {  // by their bytes
+    count = marks.count(mark => mark.tags.has(word))
+    if count > 0 { pages.push("{word.spelling} ×{count}") }
+  }
+
+  pages.join(" | ")
+}
+
 fn expect_agreement(surveyor: TestClient, own: [ModelPoint], zoom: Zoom) {
   expect_finds(surveyor, "/points", own)
+  expect tags_of(surveyor, "limit=1") == tally(own.map(point => point.mark))
   for spot in Spot.all {
     inside = own.filter(point => point.mark.spot.tile(zoom) == spot.tile(zoom))
     expect_finds(surveyor, "/tiles/{spot.tile(zoom)}/points", inside)
@@ -2042,6 +2160,7 @@ test "a surveyor's replies are the same whatever another has saved or deleted" {
 
     _ = names_at(bo, "/points?limit=1&sort=-tags.name")
     _ = names_at(bo, "/tiles/0/0/0/points?limit=1")
+    _ = tags_of(bo)
   })
 }
 

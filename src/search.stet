@@ -14,6 +14,7 @@ import ./access { Points, Surveyor }
 import ./parameters
 import ./points { Point, View }
 import ./projection { Latitude, Longitude, WorldPixel }
+import ./tags
 import ./team
 import ./team_search
 import ./tiles { Pair, Tile, Zoom }
@@ -23,11 +24,12 @@ pub fn add_routes(edit router: http.Router<Text>) {
   router.with(http.Options { time_limit: 10s }, group => {
     group.read("GET /points", list_points)
     group.read("GET /tiles/:zoom/:x/:y/points", list_tile)
+    group.read("GET /tags", tags.list_tags)
   })
 }
 
 // Reads a list's `after` and `limit` from the query string.
-type Paging = owned.Wanted<1_000>
+pub type Paging = owned.Wanted<1_000>
 
 // `team` has the points that are shared with the caller, as well as their own.
 type Scope = mine | team
@@ -120,7 +122,7 @@ pub fn capacity(connections: Size) -> Capacity { Capacity { searches: max(connec
 const max_per_surveyor = 4
 const max_wait = 5s
 
-inline fn in_turn(read: fn(edit Tx) -> Page<Point> fails error.Error) -> Page<Point> {
+pub inline fn in_turn<T>(read: fn(edit Tx) -> Page<T> fails error.Error) -> Page<T> {
   max_running = settings.Given<Capacity>.get().searches
   slots.run_when_free("searches", () => max_running, max_wait, max_per_surveyor, () => {
     db.snapshot(tx => {
