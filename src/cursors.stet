@@ -23,9 +23,7 @@ pub fn next(order: [Sort], value_of: fn(Str) -> Value) -> Text {
 pub fn points_after(cursor: Str, order: [Sort]) -> Filter {
   sorts = without_repeats(order)
   keys = json.try_decode<List<Key>>(codec.from_base64(cursor)?.utf8() else "") else []
-  if keys.map(key => key.sort) != sorts.map(spelling) {
-    fail error.bad_request("after has to be the value of next from an earlier page in this order")
-  }
+  if keys.map(key => key.sort) != sorts.map(spelling) { fail refusal() }
 
   // A point comes later if it's beyond one key, and ties on all of those before that.
   var ways = List<Filter>(), ties = List<Filter>()
@@ -36,6 +34,11 @@ pub fn points_after(cursor: Str, order: [Sort]) -> Filter {
   }
 
   :any_of(ways)
+}
+
+// This is worded as the library's is.
+pub fn refusal() -> error.Error {
+  error.bad_request("after has to be the value of next from an earlier page in this order")
 }
 
 // Returns the tests that a point ties with `last`, and that it comes after it. A null sorts as the

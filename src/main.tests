@@ -877,7 +877,8 @@ fn taken_by(route: Str) -> List<Known> {
     "/points" => [:filter, :sort, :limit, :after, :scope, :zoom]
     "/tiles/:zoom/:x/:y/points" => [:filter, :sort, :limit, :after, :scope]
     "/points/:id" => [:zoom, :surveyor]
-    "/shares" | "/tags" => [:limit, :after]
+    "/shares" => [:limit, :after]
+    "/tags" => [:limit, :after, :scope]
     else => panic("which parameters does {route} take?")
   }
 }
@@ -1568,7 +1569,8 @@ test "a surveyor's tags are listed once each, with how many of their points have
     expect listed.body
       == `{"items":[{"name":"Bridge","count":1},{"name":"bridge","count":2},{"name":"wall","count":1}]}`
     expect tags_of(bo) == "bridge ×1, kerb ×1, é ×1"
-    expect cy.get("/tags").body == `{"items":[]}`
+    expect ann.get("/tags?scope=mine").body == listed.body
+    for query in ["", "scope=team"] { expect cy.get("/tags?{query}").body == `{"items":[]}` }
   })
 }
 
@@ -1589,9 +1591,11 @@ test "tags that differ in any way are separate, and go by their bytes whatever t
   ]
   with_server(() => {
     run_sql(`alter table tag alter name type text collate "en-x-icu"`)
-    ann = join("ann")
+    (ann, bo) = (join("ann"), join("bo"))
     _ = save(ann, Sent { tags: names.reversed() })
-    expect tags_of(ann, "limit=1") == names.map(name => "{name} ×1").join(" | ")
+    _ = share(ann, "Thames", "bo")
+    expected = names.map(name => "{name} ×1").join(" | ")
+    expect tags_of(ann, "limit=1") == expected and tags_of(bo, "scope=team&limit=1") == expected
   })
 }
 
@@ -1630,11 +1634,73 @@ test "a list of tags needs a sign-in, and parameters that make sense" {
   with_server(() => {
     ann = join("ann")
     expect anonymous().get("/tags").status() == 401
+    for scope in ["all", "Team", ""] {
+      expect refusal_of(ann.get("/tags?scope={scope}")) == "400 scope"
+    }
+
     expect refusal_of(ann.get("/tags?zoom=3")) == "400 zoom"
     expect refusal_of(ann.get("/tags?limit=0")) == "400 limit"
     for query in ["limit=1001", "after=nonsense"] {
       (tags, points) = (ann.get("/tags?{query}"), ann.get("/points?{query}"))
       expect (tags.status(), tags.body) == (points.status(), points.body)
+    }
+  })
+}
+
+test "a team's tags follow its shares, saves and deletes, and outlast a restart" {
+  with_server(() => {
+    (ann, bo, _) = with_tags()
+    his_own = "bridge ×1, kerb ×1, é ×1"
+    expect tags_of(bo, "scope=team") == his_own
+    _ = share(ann, "Thames", "bo")
+    expect tags_of(bo, "scope=team") == "Bridge ×1, bridge ×3, kerb ×1, wall ×1, é ×1"
+    expect tags_of(bo) == his_own
+    expect tags_of(ann, "scope=team") == "Bridge ×1, bridge ×2, wall ×1"
+    expect tags_of(bo, "scope=team&limit=2") == "Bridge ×1, bridge ×3 | kerb ×1, wall ×1 | é ×1"
+
+    first = bo.get("/tags?scope=team&limit=1")
+    next = first.text_at("next")
+    expect first.json_at("items") == `[{"name":"Bridge","count":1}]`
+    expect ann.delete("/points/2").status() == 204
+    expect tags_of(ann) == "bridge ×1, wall ×1"
+    expect tags_of(bo, "scope=team&limit=1", next) == "bridge ×2 | kerb ×1 | wall ×1 | é ×1"
+
+    for _ in 0..2 {
+      expect outcome(post(under("k", ann), Sent { ..place_a, tags: ["wall"] })) == "201 id 4"
+    }
+
+    kill()
+    start([])
+    expect tags_of(ann) == "bridge ×1, wall ×2"
+    expect tags_of(bo, "scope=team") == "bridge ×2, kerb ×1, wall ×2, é ×1"
+
+    expect end_share(ann, "ann", "Thames", "bo").status() == 204
+    expect tags_of(bo, "scope=team") == his_own and tags_of(bo, "scope=team", next) == his_own
+  })
+}
+
+// Each of the private points has the id or the project of one that Bo may read.
+test "a team's tags leave out a giver's private points, in both their names and their counts" {
+  with_server(() => {
+    (ann, bo, cy) = with_a_site()
+    _ = save(ann, Sent { project: "Medway", tags: ["bridge", "kerb"] })
+    _ = save(cy, Sent { project: "Thames", tags: ["gold"] })
+    _ = save(cy, Sent { project: "Medway", tags: ["weir"] })
+    _ = (share(ann, "Thames", "bo"), share(ann, "Medway", "cy"), share(cy, "Medway", "bo"))
+    expect tags_of(bo, "scope=team") == "bridge ×1, kerb ×1, weir ×1"
+  })
+}
+
+test "a next from a list of tags is refused in the other scope, and by the other lists" {
+  with_server(() => {
+    (ann, _, _) = with_tags()
+    lists = ["/tags?scope=mine", "/tags?scope=team", "/points?sort=name"]
+    for source in lists {
+      next = ann.get("{source}&limit=1").text_at("next")
+      for other in lists.filter(list => list != source) {
+        reply = ann.get("{other}&after={next}")
+        expect reply.status() == 400 and reply.body == ann.get("/points?after=nonsense").body
+      }
     }
   })
 }
@@ -1866,6 +1932,10 @@ fn TeamModel.expect_agreement(self, reader: Mate, client: TestClient, keys: [Sor
   }
 
   var readable = @points.filter(point => @may_read(reader, point))
+  expect tags_of(client, "scope=team&limit=1") == tally(readable.map(point => point.mark))
+  expect tags_of(client, "limit=1")
+    == tally(@points.filter(point => point.owner == reader).map(point => point.mark))
+
   readable.sort_with((first, second) => first.is_before(second, keys))
   sort = "sort="
     + keys.map(key => (if key.is_descending { "-" } else { "" }) + key.field.spelling).join(",")
@@ -2160,13 +2230,13 @@ test "a surveyor's replies are the same whatever another has saved or deleted" {
 
     _ = names_at(bo, "/points?limit=1&sort=-tags.name")
     _ = names_at(bo, "/tiles/0/0/0/points?limit=1")
-    _ = tags_of(bo)
+    _ = (tags_of(bo), tags_of(bo, "scope=team"))
   })
 }
 
 // Returns every reply that Bo gets to the requests that a share could affect.
 fn replies_to_reader(bo: TestClient) -> List<Text> {
-  var paths: List<Text> = ["/shares?"]
+  var paths: List<Text> = ["/shares?", "/tags?", "/tags?scope=team"]
   for id in 1..=5 { paths.push("/points/{id}?surveyor=ann") }
   for list in ["/points", site_tile] {
     for sort in ["", "tags.name", "-tags.name", "tags.point_id"] {
@@ -2192,7 +2262,7 @@ test "a reader's replies are the same whatever else the giver has saved or share
     _ = (share(ann, "Thames", "bo"), share(cy, "Medway", "bo"))
     before = replies_to_reader(bo)
 
-    _ = save(under("k", ann), Sent { ..place_a, project: "Medway", tags: ["gold"] })
+    _ = save(under("k", ann), Sent { ..place_a, project: "Medway", tags: ["bridge", "gold"] })
     _ = (share(ann, "Thames", "cy"), share(ann, "Medway", "cy"), share(cy, "Medway", "ann"))
     expect replies_to_reader(bo) == before
     for id in 2..=4 { expect ann.delete("/points/{id}").status() == 204 }

@@ -32,7 +32,7 @@ pub fn add_routes(edit router: http.Router<Text>) {
 pub type Paging = owned.Wanted<1_000>
 
 // `team` has the points that are shared with the caller, as well as their own.
-type Scope = mine | team
+pub type Scope = mine | team
 
 data Search is http.Query { filter: Text = "", sort: Text = "", scope: Scope = :mine }
 

@@ -103,7 +103,7 @@ fn value_of(point: Point, field: Str) -> cursors.Value {
 //   owner alone, and then compare every pair. A hash join uses the id too.
 // - It reads the reader's shares again for every point, unless it has room to hash them.
 // - These queries look costly enough to compile, which takes longer than it saves.
-fn tune_planner(edit tx: Tx) {
+pub fn tune_planner(edit tx: Tx) {
   _ = tx.one<Text>("""
     select set_config('enable_mergejoin', 'off', true)
       || set_config('hash_mem_multiplier', '8', true)
@@ -146,7 +146,7 @@ fn by_own_tags(key: Sort) -> Sort {
   Sort { ..key, path: [field] }
 }
 
-data Searched is Row {
+pub data Searched is Row {
   point: TeamPoint,
   surveyor: Text,
   first_tag: Text?,
@@ -158,7 +158,7 @@ data Searched is Row {
 const max_listed = 1_000
 
 // Returns the ids of those whose points the reader may have, and the projects that they've shared.
-fn given_to(reader: Surveyor, edit tx: Tx) -> (List<Text>, List<Text>) {
+pub fn given_to(reader: Surveyor, edit tx: Tx) -> (List<Text>, List<Text>) {
   given = access.own_shares(reader).read_only().where("reader_id = {reader.id}")
   givers = tx.all<Text>("select distinct giver_id from {given}")
   (
@@ -169,7 +169,7 @@ fn given_to(reader: Surveyor, edit tx: Tx) -> (List<Text>, List<Text>) {
 
 // Postgres may not have sampled a teammate's points yet, so this has no join that it could plan
 // badly. It drops the one with the tags unless the search is sorted by them.
-fn searched_points(reader: Surveyor, owners: [Text], projects: [Text]) -> sql.Rows<Searched> {
+pub fn searched_points(reader: Surveyor, owners: [Text], projects: [Text]) -> sql.Rows<Searched> {
   // The `where` leaves nothing out. It lets Postgres use its indexes to skip other points.
   """
     select point.*, tags.*,
