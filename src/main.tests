@@ -1679,11 +1679,14 @@ test "a team's tags follow its shares, saves and deletes, and outlast a restart"
   })
 }
 
-// Each of the private points has the id or the project of one that Bo may read.
+// Each of the private points has the id or the project of one that Bo may read. With 50 more
+// private tags, the server finds the shared ones in its other way.
 test "a team's tags leave out a giver's private points, in both their names and their counts" {
+  more = List.filled_by(each(0, 50), n => "private {n}")
   with_server(() => {
     (ann, bo, cy) = with_a_site()
     _ = save(ann, Sent { project: "Medway", tags: ["bridge", "kerb"] })
+    _ = save(ann, Sent { project: "Medway", tags: more })
     _ = save(cy, Sent { project: "Thames", tags: ["gold"] })
     _ = save(cy, Sent { project: "Medway", tags: ["weir"] })
     _ = (share(ann, "Thames", "bo"), share(ann, "Medway", "cy"), share(cy, "Medway", "bo"))

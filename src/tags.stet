@@ -5,6 +5,7 @@ import json { Json }
 import sql { Row }
 import server/db { Page, PageRequest, Tx }
 import server/http { Request }
+import server/row
 import ./access { Surveyor }
 import ./cursors
 import ./parameters
@@ -57,6 +58,21 @@ fn shared_with(reader: Surveyor, edit tx: Tx) -> sql.Rows<Use> {
   (owners, projects) = team_search.given_to(reader, edit tx)
   givers = owners.filter(owner => owner != reader.id)
   points = team_search.searched_points(reader, givers, projects)
+  tags = access.team_tags(reader).where("surveyor_id = any({givers})")
+
+  // Looking up one point's tags takes as long as reading about five tags in a row. So it's quicker
+  // to read all of the givers' tags, unless there are over five for each point that's shared.
+  shared = row.required(tx.one<Int>("select count(*) from {points}"))
+  beyond = tx.one<Int>(
+    "select point_id from {tags} order by surveyor_id, point_id offset {shared * 5} limit 1"
+  )
+  if beyond is none {
+    return """
+      select tag.name from {points} point
+        join {tags} tag on tag.surveyor_id = point.surveyor_id and tag.point_id = point.id
+      """
+  }
+
   """
     select unnest(array(
       select tag.name from {access.team_tags(reader)} tag

@@ -62,6 +62,13 @@ for name in "${surveyors[@]}"; do
   curl -fsS -o /dev/null -H "Authorization: Bearer ${tokens[$name]}" "$URL/shares" \
     --json '{"project": "new", "with": "reader"}'
 
+  for asked in "$name mine" "$name team" "reader team"; do
+    read -r caller scope <<< "$asked"
+    curl -fsS -o reply.json -H "Authorization: Bearer ${tokens[$caller]}" "$URL/tags?scope=$scope"
+    grep -qF '[{"name":"new","count":20000},{"name":"new 0","count":10000},{"name":"new 1","count":10000}' reply.json
+  done
+  [ "$(grep -o '"name"' reply.json | wc -l)" = 3 ]  # The reader gets none of the old project's.
+
   for path in {/points,/tiles/1/1/1/points}'?scope='{mine,team}; do
     if [[ $path = *team ]]; then caller=reader; else caller=$name; fi
     in_project() { check "$caller" "$path" "project = \"new\" and ($1)" "$2" "$3"; }

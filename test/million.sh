@@ -52,6 +52,13 @@ search 200 1000 /points 'tags.name = "tag 7"'
 search 200 1 /points 'tags.name = "rare"'
 search 200 0 /points 'name contains "nothing"'
 
+# Of the 501 tags, only "tag 0" and "rare" are on fewer than 2,000 points.
+for scope in mine team; do
+  check 200 0 "/tags?scope=$scope"
+  [ "$(grep -o '"count":2000}' reply.json | wc -l)" = 499 ]
+  grep -qF '[{"name":"rare","count":1},{"name":"tag 0","count":1999},' reply.json
+done
+
 check 200 1000 /tiles/0/0/0/points
 check 200 1000 /tiles/12/2048/1361/points
 check 200 1 /tiles/1/1/1/points

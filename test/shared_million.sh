@@ -59,6 +59,14 @@ search 1000 /points 'tags.name = "tag 7"'
 search 1 /points 'tags.name = "rare"'
 search 1 /points 'surveyor = "bo"'
 
+# tags_on POINTS expects each of Ann's 500 tags to be listed with that count.
+tags_on() {
+  check 200 0 '/tags?scope=team'
+  [ "$(grep -o "\"name\":\"tag [0-9]*\",\"count\":$1}" reply.json | wc -l)" = 500 ]
+}
+
+tags_on 2000
+
 check 200 1000 '/tiles/0/0/0/points?scope=team'
 check 200 1 '/tiles/1/1/1/points?scope=team'
 search 1 /tiles/0/0/0/points 'tags.name = "rare"'
@@ -71,3 +79,8 @@ curl -fsS --no-progress-meter --fail-early --parallel --parallel-immediate -o 't
 
 check 204 0 '/shares?from=ann&with=bo&project=project+999' -X DELETE
 search 0 /points 'project = "project 999"'
+tags_on 1998
+
+# Now nearly all of Ann's tags are private.
+psql -q -v ON_ERROR_STOP=1 "$DATABASE_URL" -c "delete from share where project <> 'project 7'"
+tags_on 2
