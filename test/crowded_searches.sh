@@ -1,7 +1,7 @@
 #!/bin/bash
 # Several surveyors each run as many slow searches as they may, which together is more than the
-# server has connections to the database. Every route but the two lists has to answer in the
-# meantime, with the usual pool of connections and with a small one.
+# server has connections to the database. Every route but the lists of points and tags has
+# to answer in the meantime, with the usual pool of connections and with a small one.
 set -e -o pipefail
 
 small="http://127.0.0.1:$((PORT + 1))"

@@ -34,17 +34,25 @@ sleep 1
 curl -fsS -o /dev/null --max-time 3 -H "$bo" "$URL/points" \
   --json '{"latitude_e7": 0, "longitude_e7": 0, "project": "quick", "date": "2027-01-07"}'
 
-# His search gets its turn too, and so it's the fifth to wait for the lock.
+# His search and his lists of tags get their turns too, so seven wait for the lock. Hers get none.
 curl -sS -o /dev/null -H "$bo" "$URL/points?filter=tags.any()" &
 searches+=($!)
+for scope in mine team; do
+  for name in ann bo; do
+    curl -sS -o /dev/null -w "$name %{http_code}\n" -H "${!name}" "$URL/tags?scope=$scope" >> lists &
+    searches+=($!)
+  done
+done
 sleep 1
 waiting=$(psql -At "$DATABASE_URL" -c \
   "select count(*) from pg_stat_activity where datname = current_database() and wait_event = 'relation'")
-[ "$waiting" = 5 ] || { echo "$waiting searches are running" >&2; exit 1; }
+[ "$waiting" = 7 ] || { echo "$waiting searches are running" >&2; exit 1; }
 
 for search in "${searches[@]}"; do wait "$search"; done
 counts=$(sort statuses | uniq -c | tr -s " \n" " ")
 [ "$counts" = " 16 429 4 504 " ] || { echo "the searches got: $counts" >&2; exit 1; }
+counts=$(sort lists | uniq -c | tr -s " \n" " ")
+[ "$counts" = " 2 ann 429 2 bo 504 " ] || { echo "the lists of tags got: $counts" >&2; exit 1; }
 
 echo "commit;" >&"$locker"
 curl -fsS -o /dev/null -H "$ann" "$URL/points?filter=tags.any()"
