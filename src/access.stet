@@ -88,8 +88,8 @@ pub fn team_points(reader: Surveyor) -> sql.Rows<TeamPoint> {
 pub data TeamTag is Row { surveyor_id: Text, point_id: Int, name: Text }
 
 // The tags of the reader, and of anyone who shares with them. Careful: that includes the tags of
-// private points, since looking up each tag's point would be too slow for a search. So whatever
-// affects a reply has to read these by the owner and the id of one of the `team_points`.
+// private points, since looking up each tag's point would be too slow for a search. So only read
+// these by the owner and the id of one of the `team_points`.
 pub fn team_tags(reader: Surveyor) -> sql.Rows<TeamTag> {
   Tags.whole().any_owner_read<TeamTag>("""
     surveyor_id = {reader.id} or surveyor_id in (select giver_id from {shares_with(reader)})

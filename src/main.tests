@@ -1640,6 +1640,8 @@ test "a list of tags needs a sign-in, and parameters that make sense" {
 
     expect refusal_of(ann.get("/tags?zoom=3")) == "400 zoom"
     expect refusal_of(ann.get("/tags?limit=0")) == "400 limit"
+    with_nul = codec.base64_url(`{"scope":"mine","last_tag":"a\u0000"}`)
+    expect ann.get("/tags?after={with_nul}").status() == 400
     for query in ["limit=1001", "after=nonsense"] {
       (tags, points) = (ann.get("/tags?{query}"), ann.get("/points?{query}"))
       expect (tags.status(), tags.body) == (points.status(), points.body)
@@ -1679,8 +1681,7 @@ test "a team's tags follow its shares, saves and deletes, and outlast a restart"
   })
 }
 
-// Each of the private points has the id or the project of one that Bo may read. With 50 more
-// private tags, the server finds the shared ones in its other way.
+// Each of the private points has the id or the project of one that Bo may read.
 test "a team's tags leave out a giver's private points, in both their names and their counts" {
   more = List.filled_by(each(0, 50), n => "private {n}")
   with_server(() => {
@@ -1691,6 +1692,39 @@ test "a team's tags leave out a giver's private points, in both their names and 
     _ = save(cy, Sent { project: "Medway", tags: ["weir"] })
     _ = (share(ann, "Thames", "bo"), share(ann, "Medway", "cy"), share(cy, "Medway", "bo"))
     expect tags_of(bo, "scope=team") == "bridge ×1, kerb ×1, weir ×1"
+  })
+}
+
+// Of Ann's 200 points, those whose ids leave `private` over when divided by 3 aren't shared. Each
+// has 15 tags of its own, which is enough for many to have the same hash.
+test "thousands of tags are each listed once, however the shared and private points alternate" {
+  private = each(0..3)
+  with_server(() => {
+    (ann, bo) = (join("ann"), join("bo"))
+    run_sql("""
+      insert into point (surveyor_id, id, latitude_e7, longitude_e7, world_x, world_y, project, date, name)
+      select id, n, 0, 0, 2 ^ 31, 2 ^ 31, case when n % 3 = {private} then 'Medway' else 'Thames' end,
+        '2027-01-07', ''
+      from st_member, generate_series(1, 200) n where name = 'ann'
+      """)
+    run_sql(
+      "insert into tag select surveyor_id, id, n || '/' || id from point, generate_series(1, 15) n"
+    )
+    _ = share(ann, "Thames", "bo")
+
+    for (reader, scope) in [(ann, "mine"), (bo, "team")] {
+      var names = List<Text>()
+      for id in 1..=200 {
+        if scope == "team" and id % 3 == private { continue }
+        for n in 1..=15 { names.push("{n}/{id}") }
+      }
+
+      names.sort()
+      for limit in [333, 1_000] {
+        pages = names.chunks(limit).map(page => page.map(name => "{name} ×1").join(", "))
+        expect tags_of(reader, "scope={scope}&limit={limit}") == pages.join(" | ")
+      }
+    }
   })
 }
 

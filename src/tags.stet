@@ -1,11 +1,11 @@
 // Listing the tags that are in use, with how many points have each.
 //
 // They're counted for each page, since keeping the counts would slow every save and delete.
+import codec
 import json { Json }
 import sql { Row }
 import server/db { Page, PageRequest, Tx }
 import server/http { Request }
-import server/row
 import ./access { Surveyor }
 import ./cursors
 import ./parameters
@@ -17,8 +17,8 @@ pub data Listing is http.Query { scope: Scope = :mine }
 pub data TagCount is Json { name: Text, count: Int }
 pub TagCount is Row
 
-// A point has each of its tags once, so a count of these is a count of points.
-data Use is Row { name: Text }
+// What a `next` holds. As in a search, it's only for the scope that it came from.
+data Cursor is Json { scope: Text, last_tag: Text }
 
 pub fn list_tags(
   surveyor: Surveyor,
@@ -27,56 +27,92 @@ pub fn list_tags(
   paging: Paging,
 ) -> Page<TagCount> {
   parameters.allow_only(request, ["limit", "after", "scope"])
-
-  // As in a search, a `next` is only for the scope that it came from.
-  prefix = "{listing.scope.name}."
-  var wanted = paging.page()
-  if wanted.after is some(cursor) {
-    wanted.after = cursor.strip_prefix(prefix) else fail cursors.refusal()
+  (scope, wanted) = (listing.scope, paging.page())
+  after = match wanted.after {
+    some(next) => last_tag_of(next, scope)
+    none => ""  // No tag is empty.
   }
 
-  page = search.in_turn(tx => read_page(surveyor, edit tx, listing.scope, wanted))
-  Page { items: page.items, next: page.next.map(cursor => prefix + cursor) }
+  page = search.in_turn(tx => {
+    tune_planner(edit tx)
+    counts = first_tags(surveyor, shared_blocks(surveyor, edit tx, scope), after, wanted.limit)
+    tx.page<TagCount>(counts, "name", PageRequest { limit: wanted.limit })
+  })
+
+  next = page.next.map(_ => next_after(page.items[page.items.size - 1].name, scope))
+  Page { items: page.items, next }
 }
 
-fn read_page(reader: Surveyor, edit tx: Tx, scope: Scope, wanted: PageRequest) -> Page<TagCount> {
+fn next_after(last_tag: Str, scope: Scope) -> Text {
+  codec.base64_url(json.encode(Cursor { scope: scope.name, last_tag }))
+}
+
+fn last_tag_of(next: Str, scope: Scope) -> Text {
+  match json.try_decode<Cursor>(codec.from_base64(next)?.utf8() else "") {
+    some(cursor) if cursor.scope == scope.name => cursor.last_tag
+    else => fail cursors.refusal()
+  }
+}
+
+// Postgres has to group by hashing. A sort would write all of the tags to disk.
+fn tune_planner(edit tx: Tx) {
   team_search.tune_planner(edit tx)
-  own: sql.Rows<Use> = "select name from {access.own_tags(reader)}"
-  used: sql.Rows<Use> = match scope {
-    :mine => own
-    :team => "select name from {own} union all select name from {shared_with(reader, edit tx)}"
-  }
-
-  counts: sql.Rows<TagCount> = """
-    select name collate "C" as name, count(*) as count from {used} group by 1
-    """
-  tx.page<TagCount>(counts, "name", wanted)
+  _ = tx.one<Text>("""
+    select set_config('enable_sort', 'off', true)
+      || set_config('enable_incremental_sort', 'off', true)
+    """)
 }
 
-// The tags on the points that are shared with the reader. A giver's private points add nothing.
-fn shared_with(reader: Surveyor, edit tx: Tx) -> sql.Rows<Use> {
-  (owners, projects) = team_search.given_to(reader, edit tx)
-  givers = owners.filter(owner => owner != reader.id)
-  points = team_search.searched_points(reader, givers, projects)
-  tags = access.team_tags(reader).where("surveyor_id = any({givers})")
+// The shared points among 64 ids of one giver's, with bit `id % 64` set for each. Their tags are
+// read a block at a time, since a lookup for each point is too slow for a million, and a join would
+// read the tags of all of the givers' private points.
+data Block is Row { giver_id: Text, first_id: Int, last_id: Int, bits: Int }
 
-  // Looking up one point's tags takes as long as reading about five tags in a row. So it's quicker
-  // to read all of the givers' tags, unless there are over five for each point that's shared.
-  shared = row.required(tx.one<Int>("select count(*) from {points}"))
-  beyond = tx.one<Int>(
-    "select point_id from {tags} order by surveyor_id, point_id offset {shared * 5} limit 1"
-  )
-  if beyond is none {
-    return """
-      select tag.name from {points} point
-        join {tags} tag on tag.surveyor_id = point.surveyor_id and tag.point_id = point.id
-      """
+fn shared_blocks(reader: Surveyor, edit tx: Tx, scope: Scope) -> sql.Rows<Block> {
+  (owners, projects) = match scope {
+    :mine => (List<Text>(), List<Text>())
+    :team => team_search.given_to(reader, edit tx)
   }
 
+  givers = owners.filter(owner => owner != reader.id)
   """
-    select unnest(array(
-      select tag.name from {access.team_tags(reader)} tag
-      where tag.surveyor_id = point.surveyor_id and tag.point_id = point.id)) as name
-    from {points} point
+    select surveyor_id as giver_id, min(id) as first_id, max(id) as last_id,
+      bit_or(1::bigint << (id % 64)::int) as bits
+    from {team_search.searched_points(reader, givers, projects)} point
+    group by surveyor_id, id / 64
+    """
+}
+
+// Counts the first tags that follow `after`, on the reader's own points and on those in `blocks`.
+// That's more than `limit` of them, or else all that are left. A point has each of its tags once.
+//
+// A million long tags don't fit in the database's memory, so a first pass finds a `bound` to stop
+// at. It keeps just the least tag for each of 8,192 hashes. Those all differ, so however the hashes
+// fall, over `limit` tags are at or before the bound.
+fn first_tags(
+  reader: Surveyor,
+  blocks: sql.Rows<Block>,
+  after: Str,
+  limit: Int,
+) -> sql.Rows<TagCount> {
+  """
+    with block as materialized (select * from {blocks} shared),
+      used as not materialized (
+        select name collate "C" as name from {access.own_tags(reader)}
+        union all
+        select shared.name collate "C" from block, lateral (
+          select tag.name from {access.team_tags(reader)} tag
+          where tag.surveyor_id = block.giver_id
+            and tag.point_id between block.first_id and block.last_id
+            and (block.bits >> (tag.point_id % 64)::int) & 1 = 1
+          offset 0) shared),
+      bound as (
+        select min(name) as name from used where name > {after}
+        group by hashtext(name) & 8191 order by 1 offset {limit} limit 1),
+      counted as materialized (
+        select name, count(*) as count from used
+        where name > {after} and (name > (select name from bound)) is not true
+        group by name)
+    select name, count from counted
     """
 }
