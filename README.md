@@ -43,6 +43,12 @@ Points are private, until you share their project with a teammate who has joined
 
 Bo then adds `scope=team` to a search or a tile's fetch, and gets those points along with his own.
 
+To see which tags are in use, and on how many points:
+
+    curl -H "$auth" 127.0.0.1:8080/tags
+
+    {"items":[{"name":"statue","count":1}]}
+
 To upgrade, stop the older copies before you start this one. They don't know shares, and would take
 a delete that names a `surveyor` for one of the caller's own points. Those from before JOIN_CODE
 won't start again on the upgraded database. The keys of their saves are forgotten, so a retry of one
@@ -61,6 +67,7 @@ million points.
 | `DELETE /points/:id` | Deletes one of your own points. With a `surveyor`, it gets 400 |
 | `GET /points` | Searches your points, with their placements if you give a `zoom` |
 | `GET /tiles/:zoom/:x/:y/points` | Lists your points in a tile. Tile 0/0 is in the north-west |
+| `GET /tags` | Lists the tags on your points, each with its `name` and the `count` of points that have it |
 | `POST /shares` | Lets the surveyor named in `with` read your points in a `project`, whenever they're saved |
 | `GET /shares` | Lists the shares that you've given or been given, by `from`, `project` and `with`. It takes `limit` and `after` |
 | `DELETE /shares` | Ends the share that has the query's `from`, `with` and `project`. Either of its surveyors may |
@@ -92,11 +99,17 @@ Both lists of points take these:
   for the one that follows. The last page has no `next`.
 
 `GET /points` also takes `zoom`, and `GET /points/:id` takes only that and `surveyor`. On these three
-routes, `GET /shares` and `DELETE /shares`, any other query parameter gets 400, with its name in
-`field`.
+routes, `GET /tags`, `GET /shares` and `DELETE /shares`, any other query parameter gets 400, with its
+name in `field`.
 
 A page in `team` sorts all of the points that match, which takes about a second for a million, or
 six if it's by their tags. A narrow filter or a small tile takes far less.
+
+`GET /tags` takes `scope`, `limit` and `after`. Tags that differ in any way are separate, and they're
+ordered by their bytes. `team` also counts the points that are shared with you, but none of their
+surveyors' private ones. A `next` goes on even if its page's last tag is gone. Each page reads all of
+the scope's tags, which takes one or two seconds for a million of your own, and two to six for a
+million that are shared. So several million may get 504, as a search would.
 
 ## What's proved
 
@@ -163,6 +176,10 @@ At run time:
 - That a share's end takes effect at once on every copy, that an earlier `next` goes on, and that
   shares at the same moment can't pass their limit.
 - That searches and a screenful of tiles are answered with a million points shared.
+- That a list of tags has each once, in order and with the right count, and nothing from a private
+  point. It's compared with the plain lists, and tried during saves and deletes.
+- That tags are listed in either scope for a million points that have one each, and that those lists
+  share the limits on searches. The longest tags are in slow/longest_tags.sh, which is run by hand.
 - That a point comes back as it was sent, and that a retry doesn't save it twice. Keys are compared
   with a plain list over generated saves, deletes, pauses and restarts.
 - That a deleted point leaves under 1 KB and none of its text, and that its keys are cleared away.
