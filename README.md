@@ -120,28 +120,27 @@ For every coordinate in range and every zoom from 0 to 24:
 - Moving east never moves the pixel west, and moving north never moves it south.
 - A latitude beyond ±85.0511287° is on the edge row.
 - Zooming in puts a point on one of the four pixels that its old pixel splits into.
-- The column is the exact one for the longitude, rounded down. 180° east is in the last.
+- The column is the exact one for the longitude, rounded down. 180° east is in the last. That the
+  row is the right one for the latitude is only tested.
 
-And on the way to and from the database:
-- In either scope, the filter that a tile's fetch builds passes the pixels of the tile in its path,
-  and no others. So it passes a point's pixel exactly when the point is drawn in that tile. The
-  library that builds the query is given that filter as its rule for the points. That this query is
-  the one that's run, and that its SQL means the same, is only tested.
-- Once a team's filter has been rewritten, each test of tags in it, however deeply nested, needs the
-  tag to have the point's owner. That's what keeps out the tags of a private point with the same id.
-  That the rewritten filter is the one that's run, and that it otherwise means the same, is only
-  tested.
-- The function that inserts a point is given the projection's pixel for its coordinates. The proof
-  doesn't see the SQL, which the constraints below check.
-- When points that were read get their placements, each gets the one for its own coordinates. In a
-  tile's fetch, that's at the tile's zoom. Writing it as JSON is only tested.
+The rest are proved of the server's own steps. No proof sees the SQL, how a request is read or how a
+reply is written. So what's really stored and sent back is only tested, or checked as listed below.
+- **Tiles.** In either scope, a tile's fetch builds a query that's limited to exactly the points
+  drawn in that tile. That it then runs this query is only tested.
+- **Placements.** A point's placement is worked out from its own coordinates, and in a tile's fetch,
+  at the tile's zoom. That the other routes use the `zoom` that you asked for is only tested.
+- **Saving.** A point is handed over to be stored with the right pixel for its coordinates.
+- **Retries.** A save with a key adds a point only after its lookup has said that the key is free.
+  If it then succeeds, it has handed over that key to be stored with the point's id. The lookup
+  itself, and retries at the same moment, are only tested.
+- **Filtering by a team's tags.** Two surveyors' points can have the same id, so a `team` filter is
+  rewritten to match each tag by its owner too. The rewriting misses no test of tags, however deeply
+  nested. That the search uses the result, and that it otherwise means the same, is only tested.
+- **Joining.** `POST /join` signs someone up only after the check of their join code has passed.
+  Which codes pass, and that no other route makes an account, are only tested.
 
-And in the order of a request's steps:
-- A save that has a key only takes an id once the lookup has said that the key is free. If it adds a
-  point and succeeds, it has handed that key and that point's id to the function that stores them.
-  Reading the key, the lookup and the storing are only tested.
-- The function that signs someone up is only called once that request has passed the check of its
-  join code. What the check accepts is only tested.
+Privacy isn't proved. It's only tested that others' private points and tags stay out of your
+searches, sorts, tiles and lists of tags.
 
 ## What's checked
 
