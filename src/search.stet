@@ -5,18 +5,17 @@ import error
 import filters { Filter }
 import settings
 import server/db { Page, Tx }
-import server/db_query { Query }
 import server/http { Request }
 import server/owned
 import server/slots
 import server/verbs { Verbs }
-import ./access { Points, Surveyor }
+import ./access { Surveyor }
+import ./pages
 import ./parameters
 import ./points { Point, View }
 import ./projection { Latitude, Longitude, WorldPixel }
 import ./tags
 import ./team
-import ./team_search
 import ./tiles { Pair, Tile, Zoom }
 
 pub fn add_routes(edit router: http.Router<Text>) {
@@ -44,12 +43,7 @@ fn list_points(
   paging: Paging,
 ) -> Page<Point> {
   parameters.allow_only(request, ["filter", "sort", "limit", "after", "scope", "zoom"])
-  if search.scope is :team {
-    return read_team_page(surveyor, filters.everything(), search, paging, view.zoom)
-  }
-
-  query = to_query(surveyor, filters.everything(), search.to_filter(), search.sort)
-  read_page(surveyor, query, paging, view.zoom)
+  read_page(surveyor, filters.everything(), search.to_filter(), search, paging, view.zoom)
 }
 
 fn list_tile(
@@ -62,8 +56,7 @@ fn list_tile(
   paging: Paging,
 ) -> Page<Point> {
   // The search is limited to the tile that the path names.
-  claim before to_query(_, area, _, _) { passes_just_tile(area, zoom, x, y) }
-  claim before team_search.read_page(_, _, area, _, _, _, _) { passes_just_tile(area, zoom, x, y) }
+  claim before pages.read_page(_, _, _, area, _, _, _, _) { passes_just_tile(area, zoom, x, y) }
 
   // Its points are placed at that tile's zoom.
   claim before points.fill_in(_, _, _, level) { level == some(zoom) }
@@ -71,31 +64,27 @@ fn list_tile(
 
   parameters.allow_only(request, ["filter", "sort", "limit", "after", "scope"])
   tile = error.found(tiles.tile_at(zoom, x, y))
-  if search.scope is :team {
-    return read_team_page(surveyor, is_in(tile), search, paging, zoom)
+  filter = if search.scope is :mine {
+    point_by_point(search.to_filter())
+  } else {
+    search.to_filter()
   }
 
-  query = to_query(surveyor, is_in(tile), point_by_point(search.to_filter()), search.sort)
-  read_page(surveyor, query, paging, zoom)
+  read_page(surveyor, is_in(tile), filter, search, paging, zoom)
 }
 
-fn read_page(surveyor: Surveyor, query: Query, paging: Paging, zoom: Zoom?) -> Page<Point> {
-  in_turn(tx => {
-    var page = query.page_in<Point>(edit tx, paging.page())
-    points.fill_in(surveyor, edit tx, edit page.items, zoom)
-    page
-  })
-}
-
-fn read_team_page(
+fn read_page(
   reader: Surveyor,
   area: Filter,
+  filter: Filter,
   search: Search,
   paging: Paging,
   zoom: Zoom?,
 ) -> Page<Point> {
-  (filter, sort) = (search.to_filter(), filters.parse_sort(search.sort))
-  in_turn(tx => team_search.read_page(reader, edit tx, area, filter, sort, paging.page(), zoom))
+  sort = filters.parse_sort(search.sort)
+  in_turn(
+    tx => pages.read_page(reader, edit tx, search.scope, area, filter, sort, paging.page(), zoom)
+  )
 }
 
 // The test that the database makes of each point's stored pixel.
@@ -150,50 +139,6 @@ fn Search.to_filter(self) -> Filter {
 // point's tags, where a join would read all of the surveyor's again for every tile on the screen.
 pub fn point_by_point(take filter: Filter) -> Filter {
   :any_of([filter, filters.compare("id", :less, :int(0))])
-}
-
-// Whatever the filter says, this only finds points that are the surveyor's and are in `area`.
-fn to_query(surveyor: Surveyor, area: Filter, filter: Filter, sort: Str) -> Query {
-  from constants
-  claim before table_for(_, given, _) { passes_same_pixels(given, area) }
-
-  db_query.build(
-    "points",
-    filter,
-    filters.parse_sort(sort),
-    name => table_for(surveyor, area, name),
-  )
-}
-
-// Says what a filter may name.
-fn table_for(surveyor: Surveyor, area: Filter, name: Str) -> db_query.Table {
-  from constants
-  claim if succeeds and name == "points" { passes_same_pixels(result.rule, area) }
-
-  match name {
-    "points" => db_query.table(
-      access.own_points(surveyor).read_only(),
-      fields: [
-        db_query.column("id", :int),
-        db_query.column("latitude_e7", :int),
-        db_query.column("longitude_e7", :int),
-        db_query.column("project", :text),
-        db_query.column("date", :date),
-        db_query.column("name", :text),
-        db_query.column("world_x", :int, is_hidden: true),
-        db_query.column("world_y", :int, is_hidden: true),
-      ],
-      rule: area,
-      relations: [db_query.relation("tags", "id", "tags", "point_id")],
-    )
-    "tags" => db_query.table(
-      access.own_tags(surveyor).read_only(),
-      fields: [db_query.column("point_id", :int), db_query.column("name", :text)],
-      rule: filters.everything(),
-      key: ["point_id", "name"],
-    )
-    else => panic("no relation leads to another table")
-  }
 }
 
 // ## Proofs

@@ -2,101 +2,17 @@
 //
 // server/db_query joins two tables by one column, but a tag belongs to a point by both its owner
 // and its id. So this rewrites each use of `tags` in a search to take the owner into account.
-import filters { Filter, Name, Sort }
-import sql { Row }
-import server/db { Page, PageRequest, Tx }
-import server/db_query { Query }
-import ./access { Surveyor, TeamPoint, TeamTag }
-import ./cursors
-import ./points { Point }
-import ./search
-import ./team { Found }
-import ./tiles { Zoom }
+import filters { Filter, Name }
+import sql
+import server/db { Tx }
+import ./access { Surveyor }
+import ./pages { Rows, Searched }
 
-// Whatever the filter says, this only finds points that the reader may read and that are in `area`.
-pub fn read_page(
-  reader: Surveyor,
-  edit tx: Tx,
-  area: Filter,
-  filter: Filter,
-  sort: [Sort],
-  wanted: PageRequest,
-  zoom: Zoom?,
-) -> Page<Point> {
-  claim before table_for(_, given, _, _) { search.passes_same_pixels(given, area) }
-
+pub fn rows(reader: Surveyor, edit tx: Tx) -> Rows {
   tune_planner(edit tx)
   (owners, projects) = given_to(reader, edit tx)
-  var rows = Rows {
-    points: searched_points(reader, owners, projects),
-    tags: access.team_tags(reader),
-  }
-
-  // This refuses what a search of one's own points would, including the fields that the rewriting
-  // uses. Once that has passed, the terms that the rewriting adds don't count against the limits.
-  _ = db_query.build("points", filter, sort, name => table_for(rows, area, true, name))
-
-  // Postgres tests all of the area's points before it sorts them. For a few, it's quicker to look
-  // up each one's tags, and for many, to read all of their owners' tags once.
-  var planned = filter
-  if may_name_tags(filter) {
-    all = db_query.build(
-      "points",
-      filters.everything(),
-      [],
-      name => table_for(rows, area, true, name),
-    )
-    if is_crowded(all, edit tx) {
-      rows.tags = rows.tags.where("surveyor_id = any({owners})")
-    } else {
-      planned = search.point_by_point(filter)
-    }
-  }
-
-  order = sort.map(by_own_tags) + default_order()
-  unseen = match wanted.after {
-    some(cursor) => cursors.points_after(cursor, order)
-    none => filters.everything()
-  }
-
-  query = db_query.build(
-    "points",
-    :all_of([with_own_tags(planned), unseen]),
-    order,
-    name => table_for(rows, area, false, name),
-    limits: db_query.Limits { max_terms: 1_000, max_depth: 100 },
-  )
-
-  page = query.page_in<Found>(edit tx, PageRequest { limit: wanted.limit })
-  items = team.fill_in(reader, edit tx, page.items, zoom)
-  next = page.next.map(_ => cursors.next(order, field => value_of(items[items.size - 1], field)))
-  Page { items, next }
-}
-
-fn may_name_tags(filter: Filter) -> Bool { filter.paths()?.has(["tags"]) else true }
-
-data Numbered is Row { id: Int }
-
-// Looking up the tags of this many points takes a second or two.
-fn is_crowded(query: Query, edit tx: Tx) -> Bool {
-  tx.one<Int>("select id from {query.rows<Numbered>()} offset 200000 limit 1") is not none
-}
-
-// Returns what a field that a search can be sorted by holds for this point.
-fn value_of(point: Point, field: Str) -> cursors.Value {
-  match field {
-    "surveyor" => :text(point.surveyor else panic("a team's point has its surveyor"))
-    "id" => :int(point.id)
-    "latitude_e7" => :int(point.latitude_e7)
-    "longitude_e7" => :int(point.longitude_e7)
-    "project" => :text(point.project)
-    "date" => :date(point.date)
-    "name" => :text(point.name)
-    "first_tag" => :text(point.tags.first() else return :null)
-    "last_tag" => :text(point.tags.last() else return :null)
-    "id_if_tagged" => if point.tags.is_empty() { :null } else { :int(point.id) }
-    else => panic("a sort by any other field is refused")
-  }
+  points = searched_points(reader, owners, projects)
+  Rows { scope: :team, owners, points, tags: access.team_tags(reader) }
 }
 
 // - If Postgres guesses that there are few points, a merge join may match them with tags by their
@@ -112,7 +28,7 @@ pub fn tune_planner(edit tx: Tx) {
 }
 
 // Adds to each test of a point's tags that the tag has the same owner as the point.
-fn with_own_tags(filter: Filter) -> Filter {
+pub fn with_own_tags(filter: Filter) -> Filter {
   // Otherwise a search could find a point by the tags of a private one that has the same id.
   claim checks_each_owner(result)
 
@@ -130,28 +46,6 @@ fn with_own_tags(filter: Filter) -> Filter {
     }
     :compare(_, _, _) | :one_of(_, _) | :is_null(_) => filter
   }
-}
-
-// This breaks ties too. The library would reverse it after a key that's descending.
-fn default_order() -> List<Sort> { [Sort { path: ["surveyor"] }, Sort { path: ["id"] }] }
-
-// A sort by tags goes by a point's least value, or its greatest if it's descending.
-fn by_own_tags(key: Sort) -> Sort {
-  field = match key.path {
-    ["tags", "name"] => if key.descending { "last_tag" } else { "first_tag" }
-    ["tags", "point_id"] => "id_if_tagged"
-    else => return key
-  }
-
-  Sort { ..key, path: [field] }
-}
-
-pub data Searched is Row {
-  point: TeamPoint,
-  surveyor: Text,
-  first_tag: Text?,
-  last_tag: Text?,
-  id_if_tagged: Int?,
 }
 
 // A longer list of projects isn't worth sending with every query.
@@ -185,48 +79,6 @@ pub fn searched_points(reader: Surveyor, owners: [Text], projects: [Text]) -> sq
       and (point.surveyor_id = {reader.id} or point.project = any({projects})
         or {projects.size > max_listed})
     """
-}
-
-data Rows { points: sql.Rows<Searched>, tags: sql.Rows<TeamTag> }
-
-fn table_for(rows: Rows, area: Filter, is_for_client: Bool, name: Str) -> db_query.Table {
-  from rows
-  claim if succeeds and name == "points" { search.passes_same_pixels(result.rule, area) }
-
-  match name {
-    "points" => db_query.table(
-      rows.points,
-      fields: [
-        db_query.column("surveyor", :text),
-        db_query.column("id", :int),
-        db_query.column("latitude_e7", :int),
-        db_query.column("longitude_e7", :int),
-        db_query.column("project", :text),
-        db_query.column("date", :date),
-        db_query.column("name", :text),
-        db_query.column("world_x", :int, is_hidden: true),
-        db_query.column("world_y", :int, is_hidden: true),
-        db_query.column("surveyor_id", :text, is_hidden: is_for_client),
-        db_query.column("first_tag", :text, is_hidden: is_for_client),
-        db_query.column("last_tag", :text, is_hidden: is_for_client),
-        db_query.column("id_if_tagged", :int, is_hidden: is_for_client),
-      ],
-      rule: area,
-      key: ["surveyor", "id"],
-      relations: [db_query.relation("tags", "id", "tags", "point_id")],
-    )
-    "tags" => db_query.table(
-      rows.tags,
-      fields: [
-        db_query.column("point_id", :int),
-        db_query.column("name", :text),
-        db_query.column("surveyor_id", :text, is_hidden: is_for_client),
-      ],
-      rule: filters.everything(),
-      key: ["point_id", "name"],
-    )
-    else => panic("no relation leads to another table")
-  }
 }
 
 // ## Proofs

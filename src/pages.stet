@@ -1,0 +1,201 @@
+// Reading one page of a search, in either scope.
+import filters { Filter, Sort }
+import sql { Row }
+import server/db { Page, PageRequest, Tx }
+import server/db_query { Query }
+import ./access { Surveyor, TeamPoint, TeamTag }
+import ./cursors
+import ./points { Point }
+import ./search { Scope }
+import ./team { Found }
+import ./team_search
+import ./tiles { Zoom }
+
+// Whatever the filter says, this only finds points that the reader may read and that are in `area`.
+pub fn read_page(
+  reader: Surveyor,
+  edit tx: Tx,
+  scope: Scope,
+  area: Filter,
+  filter: Filter,
+  sort: [Sort],
+  wanted: PageRequest,
+  zoom: Zoom?,
+) -> Page<Point> {
+  claim before table_for(_, given, _, _) { search.passes_same_pixels(given, area) }
+
+  var rows = match scope {
+    :mine => own_rows(reader)
+    :team => team_search.rows(reader, edit tx)
+  }
+
+  // The search is rewritten below, with fields that a client may not name and terms that don't
+  // count against the limits. So check it first, as it was sent.
+  _ = db_query.build("points", filter, sort, name => table_for(rows, area, true, name))
+
+  var planned = plan_tags(edit tx, edit rows, area, filter)
+  if scope is :team { planned = team_search.with_own_tags(planned) }
+
+  order = sort.map(by_own_tags) + tie_breakers(scope, sort)
+  if scope is :mine {
+    var page = to_query(rows, area, planned, order).page_in<Point>(edit tx, wanted)
+    points.fill_in(reader, edit tx, edit page.items, zoom)
+    return page
+  }
+
+  unseen = match wanted.after {
+    some(cursor) => cursors.points_after(cursor, order)
+    none => filters.everything()
+  }
+
+  query = to_query(rows, area, :all_of([planned, unseen]), order)
+  page = query.page_in<Found>(edit tx, PageRequest { limit: wanted.limit })
+  items = team.fill_in(reader, edit tx, page.items, zoom)
+  next = page.next.map(_ => cursors.next(order, field => value_of(items[items.size - 1], field)))
+  Page { items, next }
+}
+
+// ## Testing tags
+
+// Returns a filter that passes the same points, and is quicker to run.
+fn plan_tags(edit tx: Tx, edit rows: Rows, area: Filter, filter: Filter) -> Filter {
+  if rows.scope is :mine or not may_name_tags(filter) { return filter }
+
+  // Postgres tests all of a team's points in the area before it sorts them. For a few, it's quicker
+  // to look up each one's tags, and for many, to read all of their owners' tags once.
+  if not is_crowded(to_query(rows, area, filters.everything()), edit tx) {
+    return search.point_by_point(filter)
+  }
+
+  rows.tags = rows.tags.where("surveyor_id = any({rows.owners})")
+  filter
+}
+
+fn may_name_tags(filter: Filter) -> Bool { filter.paths()?.has(["tags"]) else true }
+
+data Numbered is Row { id: Int }
+
+// Looking up the tags of this many points takes a second or two.
+fn is_crowded(query: Query, edit tx: Tx) -> Bool {
+  tx.one<Int>("select id from {query.rows<Numbered>()} offset 200000 limit 1") is not none
+}
+
+// ## The order
+
+fn tie_breakers(scope: Scope, sort: [Sort]) -> List<Sort> {
+  match scope {
+    :mine => [Sort { path: ["id"], descending: sort.last()?.descending else false }]
+    :team => [Sort { path: ["surveyor"] }, Sort { path: ["id"] }]
+  }
+}
+
+// A sort by tags goes by a point's least value, or its greatest if it's descending.
+fn by_own_tags(key: Sort) -> Sort {
+  field = match key.path {
+    ["tags", "name"] => if key.descending { "last_tag" } else { "first_tag" }
+    ["tags", "point_id"] => "id_if_tagged"
+    else => return key
+  }
+
+  Sort { ..key, path: [field] }
+}
+
+// Returns what a field that a search can be sorted by holds for this point.
+fn value_of(point: Point, field: Str) -> cursors.Value {
+  match field {
+    "surveyor" => :text(point.surveyor else panic("a team's point has its surveyor"))
+    "id" => :int(point.id)
+    "latitude_e7" => :int(point.latitude_e7)
+    "longitude_e7" => :int(point.longitude_e7)
+    "project" => :text(point.project)
+    "date" => :date(point.date)
+    "name" => :text(point.name)
+    "first_tag" => :text(point.tags.first() else return :null)
+    "last_tag" => :text(point.tags.last() else return :null)
+    "id_if_tagged" => if point.tags.is_empty() { :null } else { :int(point.id) }
+    else => panic("a sort by any other field is refused")
+  }
+}
+
+// ## The rows
+
+// A point, with all that it can be sorted by.
+pub data Searched is Row {
+  point: TeamPoint,
+  surveyor: Text,
+  first_tag: Text?,
+  last_tag: Text?,
+  id_if_tagged: Int?,
+}
+
+// What a search reads. `owners` has the ids of those whose points may be among them.
+pub data Rows {
+  scope: Scope,
+  owners: List<Text>,
+  points: sql.Rows<Searched>,
+  tags: sql.Rows<TeamTag>,
+}
+
+// Postgres drops the join unless the search is sorted by tags. Nothing reads this `surveyor`.
+fn own_rows(surveyor: Surveyor) -> Rows {
+  Rows {
+    scope: :mine,
+    owners: [surveyor.id],
+    points: """
+      select point.*, first_tag, last_tag, id_if_tagged, '' as surveyor
+      from {access.own_points(surveyor)} point
+        left join (
+          select min(name) as first_tag, max(name) as last_tag, point_id as id_if_tagged
+          from {access.own_tags(surveyor)} group by point_id) tags on id_if_tagged = point.id
+      """,
+    tags: "select * from {access.own_tags(surveyor)}",
+  }
+}
+
+fn to_query(rows: Rows, area: Filter, filter: Filter, order: [Sort] = []) -> Query {
+  from rows
+
+  limits = db_query.Limits { max_terms: 1_000, max_depth: 100 }
+  db_query.build("points", filter, order, name => table_for(rows, area, false, name), limits)
+}
+
+// Says what a filter may name.
+fn table_for(rows: Rows, area: Filter, is_for_client: Bool, name: Str) -> db_query.Table {
+  from rows
+  claim if succeeds and name == "points" { search.passes_same_pixels(result.rule, area) }
+
+  match name {
+    "points" => db_query.table(
+      rows.points,
+      fields: [
+        db_query.column("surveyor", :text, is_hidden: is_for_client and rows.scope is :mine),
+        db_query.column("id", :int),
+        db_query.column("latitude_e7", :int),
+        db_query.column("longitude_e7", :int),
+        db_query.column("project", :text),
+        db_query.column("date", :date),
+        db_query.column("name", :text),
+        db_query.column("world_x", :int, is_hidden: true),
+        db_query.column("world_y", :int, is_hidden: true),
+        db_query.column("surveyor_id", :text, is_hidden: is_for_client),
+        db_query.column("first_tag", :text, is_hidden: is_for_client),
+        db_query.column("last_tag", :text, is_hidden: is_for_client),
+        db_query.column("id_if_tagged", :int, is_hidden: is_for_client),
+      ],
+      rule: area,
+      key: if rows.scope is :mine { ["id"] } else { ["surveyor", "id"] },
+      relations: [db_query.relation("tags", "id", "tags", "point_id")],
+    )
+    "tags" => db_query.table(
+      rows.tags,
+      fields: [
+        db_query.column("point_id", :int),
+        db_query.column("name", :text),
+        db_query.column("surveyor_id", :text, is_hidden: is_for_client),
+      ],
+      rule: filters.everything(),
+      key: ["point_id", "name"],
+    )
+    else => panic("no relation leads to another table")
+  }
+}
