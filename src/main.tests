@@ -25,6 +25,23 @@ with Keys, KeyChecks = FakeKeys.with_keys([("DATABASE_URL", "".bytes)])
 
 fn with_server(scene: fn()) { test_db.run(main, database.Migrations.steps, scene) }
 
+// The test database orders text by its bytes. This has it go by English, as many real ones do.
+const order_as_english: Sql = """
+  do $$ declare change text; begin
+    for change in
+      select format('alter table %I alter %I type text collate "en-x-icu"', table_name, column_name)
+      from information_schema.columns where table_schema = current_schema() and data_type = 'text'
+    loop execute change; end loop;
+  end $$
+  """
+
+type TextOrder = bytes | english
+
+fn with_server_in(order: TextOrder, scene: fn()) {
+  inserts: List<Sql> = if order is :english { [order_as_english] } else { [] }
+  test_db.run(main, database.Migrations.steps, inserts: inserts, scene)
+}
+
 // ## Accounts
 
 fn credentials(name: Str) -> Text {
@@ -1531,6 +1548,50 @@ test "a team's search has the same fields and limits as one's own" {
       (own, team) = (ann.get("/points?{query}"), ann.get("/points?scope=team&{query}"))
       expect (query, team.body.replace(`"surveyor":"ann",`, "")) == (query, own.body)
     }
+  })
+}
+
+// ## Paging
+
+const point_lists: List<Text> = ["/points", "/tiles/0/0/0/points"]
+
+data IdItem is Json { surveyor: Text?, id: Int }
+data IdPage is Json { items: List<IdItem>, next: Text? }
+
+fn page_at(surveyor: TestClient, path: Str, after: Str) -> IdPage {
+  reply = surveyor.get("{path}&after={after}")
+  json.try_decode<IdPage>(reply.body) else panic("not a page: {reply.body}")
+}
+
+// Returns the ids on every page, as in "2 3 | 1". A bar begins a new page.
+fn ids_at(surveyor: TestClient, path: Str, first_after: Str = "") -> Text {
+  var pages = List<Text>(), after = Text(first_after)
+  loop {
+    page = page_at(surveyor, path, after)
+    pages.push(page.items.map(item => "{item.id}").join(" "))
+    after = page.next else return pages.join(" | ")
+  }
+}
+
+test "pages go by the bytes of projects, names and surveyors, whatever the database's order" {
+  with_server_in(each(TextOrder.all), () => {
+    (ann, zoe, bo) = (join("ann"), join("Zoe"), join("bo"))
+    for project in ["avon", "Thames", "Wye"] {
+      _ = (save(ann, Sent { ..place_a, project, name: project }), share(ann, project, "bo"))
+    }
+
+    for list in point_lists {
+      for scope in ["team", "mine"] {
+        expect ids_at(ann, "{list}?scope={scope}&sort=project&limit=1") == "2 | 3 | 1"
+        expect ids_at(ann, "{list}?scope={scope}&sort=name&limit=2") == "2 3 | 1"
+        expect ids_at(ann, "{list}?scope={scope}&sort=-project&limit=1") == "1 | 3 | 2"
+      }
+    }
+
+    for _ in 0..2 { _ = save(zoe, Sent { ..place_a, project: "Usk" }) }
+    _ = share(zoe, "Usk", "bo")
+    expect team_at(bo, "/points", "limit=1") == "Zoe 1, Zoe 2, ann 1, ann 2, ann 3"
+    expect team_at(bo, "/points", "limit=1&sort=-surveyor") == "ann 1, ann 2, ann 3, Zoe 1, Zoe 2"
   })
 }
 
