@@ -23,8 +23,6 @@ with scenarios
 // The test database accepts any client, so its password is empty.
 with Keys, KeyChecks = FakeKeys.with_keys([("DATABASE_URL", "".bytes)])
 
-fn with_server(scene: fn()) { test_db.run(main, database.Migrations.steps, scene) }
-
 // The test database orders text by its bytes. This has it go by English, as many real ones do.
 const order_as_english: Sql = """
   do $$ declare change text; begin
@@ -41,6 +39,10 @@ fn with_server_in(order: TextOrder, scene: fn()) {
   inserts: List<Sql> = if order is :english { [order_as_english] } else { [] }
   test_db.run(main, database.Migrations.steps, inserts: inserts, scene)
 }
+
+// The scenes expect text in the order of its bytes, so they fail if a reply leaves that to
+// Postgres.
+fn with_server(scene: fn()) { with_server_in(:english, scene) }
 
 // ## Accounts
 
@@ -1651,7 +1653,6 @@ test "tags that differ in any way are separate, and go by their bytes whatever t
     "📎",
   ]
   with_server(() => {
-    run_sql(`alter table tag alter name type text collate "en-x-icu"`)
     (ann, bo) = (join("ann"), join("bo"))
     _ = save(ann, Sent { tags: names.reversed() })
     _ = share(ann, "Thames", "bo")
@@ -1947,11 +1948,18 @@ table SortField | spelling: Str {
   date          | "date"
   latitude      | "latitude_e7"
   longitude     | "longitude_e7"
+  name          | "name"
   tags          | "tags.name"
+  tagged_id     | "tags.point_id"
 }
 
 data SortKey { field: SortField, is_descending: Bool }
 type SortKeys = List<SortKey> where it.size <= 3
+
+fn sort_query(keys: [SortKey]) -> Text {
+  "sort="
+    + keys.map(key => (if key.is_descending { "-" } else { "" }) + key.field.spelling).join(",")
+}
 
 // A point with no tags sorts as the largest.
 fn TeamMark.value(self, key: SortKey) -> (Int, Text) {
@@ -1963,7 +1971,9 @@ fn TeamMark.value(self, key: SortKey) -> (Int, Text) {
     :date => (@mark.day, "")
     :latitude => (@mark.spot.latitude_e7, "")
     :longitude => (@mark.spot.longitude_e7, "")
-    :tags if tags.is_empty() => (1, "")
+    :name => (0, "")
+    :tags | :tagged_id if tags.is_empty() => (1, "")
+    :tagged_id => (@id, "")
     :tags => (0, tags[if key.is_descending { tags.size - 1 } else { 0 }])
   }
 }
@@ -2035,8 +2045,7 @@ fn TeamModel.expect_agreement(self, reader: Mate, client: TestClient, keys: [Sor
     == tally(@points.filter(point => point.owner == reader).map(point => point.mark))
 
   readable.sort_with((first, second) => first.is_before(second, keys))
-  sort = "sort="
-    + keys.map(key => (if key.is_descending { "-" } else { "" }) + key.field.spelling).join(",")
+  sort = sort_query(keys)
   expect team_at(client, "/points", "{sort}&limit=1") == listing(readable)
 
   for spot in Spot.all {
@@ -2079,6 +2088,130 @@ test "the server agrees with plain lists of points and shares" (
     for reader in Mate.all {
       model.expect_agreement(reader, clients[Int(reader)], keys, zoom)
     }
+  })
+}
+
+// ## A plain model of pages
+
+// These are in English order, which isn't that of their bytes.
+table Label | spelling: Text {
+  accented  | "été"
+  lower     | "pier"
+  upper     | "Wall"
+  spaced    | "Wall 2"
+}
+
+type Labels = List<Label> where it.size <= 3
+data Marker { spot: Spot, project: Label, name: Label, day: Day, tags: Labels }
+type Markers = List<Marker> where 3 <= it.size <= 5
+
+// Ann reads them. Zoe shares every project with her, and Bo only that of his first point.
+data Survey { ann: Markers, bo: Markers, zoe: Markers }
+
+// A point that Ann may read.
+data Pin { owner: Mate, id: Int, sent: Sent }
+
+fn Marker.sent(self) -> Sent {
+  Sent {
+    latitude_e7: @spot.latitude_e7,
+    longitude_e7: @spot.longitude_e7,
+    project: @project.spelling,
+    name: @name.spelling,
+    date: ["0001-01-01", "2027-02-01", "9999-12-31"][@day - 1],
+    tags: @tags.map(tag => tag.spelling),
+  }
+}
+
+// Returns each Mate's client, and the points that Ann may read.
+fn Survey.save_all(self) -> (List<TestClient>, List<Pin>) {
+  clients = Mate.all.map(mate => join(mate.spelling))
+  var pins = List<Pin>()
+  for owner in Mate.all {
+    (client, markers) = (clients[Int(owner)], [@ann, @bo, @zoe][Int(owner)])
+    for marker in markers {
+      id = save(client, marker.sent())
+      if owner is :bo and marker.project != markers[0].project { continue }
+      if owner is not :ann { _ = share(client, marker.project.spelling, "ann") }
+      pins.push(Pin { owner, id, sent: marker.sent() })
+    }
+  }
+
+  (clients, pins)
+}
+
+fn Pin.value(self, key: SortKey) -> (Int, Text) {
+  tags = @sent.tags.sorted()
+  match key.field {
+    :surveyor => (0, @owner.spelling)
+    :project => (0, @sent.project)
+    :name => (0, @sent.name)
+    :date => (0, @sent.date)
+    :latitude => (@sent.latitude_e7, "")
+    :longitude => (@sent.longitude_e7, "")
+    :tags | :tagged_id if tags.is_empty() => (1, "")
+    :id | :tagged_id => (0, @id.zero_pad(3))
+    :tags => (0, tags[if key.is_descending { tags.size - 1 } else { 0 }])
+  }
+}
+
+// One way for Ann to page through her points.
+data Walk { is_team: Bool, is_tile: Bool, keys: SortKeys, limit: SmallId }
+
+fn Walk.sort(self) -> List<SortKey> { @keys.filter(key => @is_team or key.field is not :surveyor) }
+
+fn Walk.path(self) -> Text {
+  list = point_lists[if @is_tile { 1 } else { 0 }]
+  "{list}?scope={if @is_team { "team" } else { "mine" }}&{sort_query(@sort())}&limit={@limit}"
+}
+
+// Returns the points that the pages should have, in order.
+fn Walk.expected(self, pins: [Pin]) -> List<Pin> {
+  var found = pins.filter(pin => @is_team or pin.owner is :ann)
+  found.sort_by(pin => (Text(pin.owner.spelling), pin.id))
+  if not @is_team and (@sort().last()?.is_descending else false) { found.reverse() }
+
+  // Each sort is stable, so the first key has the last word.
+  for key in @sort().reversed() {
+    found.sort_with((first, second) => {
+      if key.is_descending {
+        first.value(key) > second.value(key)
+      } else {
+        first.value(key) < second.value(key)
+      }
+    })
+  }
+
+  found
+}
+
+fn Walk.items(self, pins: [Pin]) -> List<IdItem> {
+  pins.map(pin => IdItem {
+    surveyor: if @is_team { some(Text(pin.owner.spelling)) } else { none },
+    id: pin.id,
+  })
+}
+
+// Follows `next` to the end, and checks each page.
+fn Walk.expect_pages(self, ann: TestClient, pins: [Pin]) {
+  var left = @expected(pins), after = ""
+  loop {
+    page = page_at(ann, @path(), after)
+    expect (@path(), page.items) == (@path(), @items(left.first_items(@limit)))
+    left.remove_range(0, page.items.size)
+    expect left.is_empty() == (page.next is none)
+    after = page.next else return
+  }
+}
+
+test "following next gives each point once and in order, on either kind of database" (
+  order: TextOrder,
+  survey: Survey,
+  walks: [Walk; 6],
+) {
+  set_time_limit(5m)
+  with_server_in(order, () => {
+    (clients, pins) = survey.save_all()
+    for walk in walks { walk.expect_pages(clients[0], pins) }
   })
 }
 
