@@ -29,6 +29,9 @@
     tags.
 14. Once a save or a delete has been answered, my list of tags has each tag on my points once, with
     the right count, and no tag whose last point is gone.
+15. Following `next` to the end gives me each matching point that was there throughout exactly once,
+    in order, in either scope.
+16. No reply depends on the order that the database has for text.
 
 ## Other rules
 - A point on the line between two pixels belongs to the one east or south of it.

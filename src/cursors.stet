@@ -12,17 +12,21 @@ pub type Value = null | int(Int) | text(Text) | date(Date)
 
 data Key is Json { sort: Text, value: Value }
 
+// Older builds sent a bare list of keys. That has to be refused, since its page may have been in
+// the database's order for text.
+data Cursor is Json { keys: List<Key> }
+
 // The fields in `order` have to pick out one point together. `value_of` gives the last point's.
 pub fn next(order: [Sort], value_of: fn(Str) -> Value) -> Text {
   keys = without_repeats(order)
     .map(sort => Key { sort: spelling(sort), value: value_of(field_of(sort)) })
-  codec.base64_url(json.encode(keys))
+  codec.base64_url(json.encode(Cursor { keys }))
 }
 
 // Passes the points that come after a `next`. Fails with 400 unless that was made for this order.
 pub fn points_after(cursor: Str, order: [Sort]) -> Filter {
   sorts = without_repeats(order)
-  keys = json.try_decode<List<Key>>(codec.from_base64(cursor)?.utf8() else "") else []
+  keys = json.try_decode<Cursor>(codec.from_base64(cursor)?.utf8() else "")?.keys else []
   if keys.map(key => key.sort) != sorts.map(spelling) { fail refusal() }
 
   // A point comes later if it's beyond one key, and ties on all of those before that.

@@ -208,5 +208,15 @@ pub Migrations is db.Schema {
         create index share_by_reader on share (reader_id)
         """,
     ),
+    // Searches order projects by their bytes, so they can't use an index in the database's order.
+    db.step(
+      "index_projects_by_bytes",
+      """
+        create index concurrently if not exists point_by_project_bytes
+        on point (surveyor_id, project collate ucs_basic, id)
+        """,
+    ).ignorable(),
+    db.step("drop_point_by_project", "drop index concurrently if exists point_by_project")
+      .ignorable(),
   ]
 }

@@ -2408,6 +2408,32 @@ test "an upgrade removes the stored replies to saves, and keeps the keys of dele
   })
 }
 
+const before_byte_order = 19
+const old_points: Sql = """
+  insert into st_member (id, name, login_name, stamp) values ('old', 'old', 'old', '');
+  insert into point (surveyor_id, id, latitude_e7, longitude_e7, world_x, world_y, project, date, name)
+  select 'old', id, 0, 0, 2 ^ 31, 2 ^ 31, project, '2027-01-07', ''
+  from unnest(array['avon', 'Thames', 'Wye']) with ordinality saved (project, id)
+  """
+
+test "after an upgrade, the points that an English database had are paged by their bytes" {
+  steps = database.Migrations.steps[..before_byte_order]
+  test_db.run(main, steps, inserts: [order_as_english, old_points], () => {
+    ann = join("ann")
+    run_sql("update point set surveyor_id = (select id from st_member where name = 'ann')")
+    for scope in ["mine", "team"] {
+      expect ids_at(ann, "/points?scope={scope}&sort=project&limit=1") == "2 | 3 | 1"
+    }
+
+    // The last release began with avon, and gave this. Nothing comes after it by bytes.
+    old_next = codec.base64_url(
+      `[{"sort":"project","value":{"text":"avon"}},{"sort":"surveyor","value":{"text":"ann"}},`
+        + `{"sort":"id","value":{"int":1}}]`
+    )
+    expect ann.get("/points?scope=team&sort=project&after={old_next}").status() == 400
+  })
+}
+
 // ## Every route
 
 // Each surveyor shares with this teammate, and not with the others.

@@ -119,7 +119,8 @@ fn value_of(point: Point, field: Str) -> cursors.Value {
 
 // ## The rows
 
-// A point, with all that it can be sorted by.
+// A point, with all that it can be sorted by. A filter compares text by its bytes, but a sort goes
+// by each column's collation. So a query for these has to collate by bytes each text that's sorted.
 pub data Searched is Row {
   point: TeamPoint,
   surveyor: Text,
@@ -127,6 +128,13 @@ pub data Searched is Row {
   last_tag: Text?,
   id_if_tagged: Int?,
 }
+
+// These are the columns of a `Searched` that come from its point. `ucs_basic` goes by bytes, and is
+// the collation that filters and the index of projects have.
+pub const point_columns: Sql = """
+  point.surveyor_id, point.id, point.latitude_e7, point.longitude_e7, point.world_x, point.world_y,
+  point.project collate ucs_basic as project, point.date, point.name collate ucs_basic as name
+  """
 
 // What a search reads. `owners` has the ids of those whose points may be among them.
 pub data Rows {
@@ -142,10 +150,11 @@ fn own_rows(surveyor: Surveyor) -> Rows {
     scope: :mine,
     owners: [surveyor.id],
     points: """
-      select point.*, first_tag, last_tag, id_if_tagged, '' as surveyor
+      select {point_columns}, first_tag, last_tag, id_if_tagged, '' as surveyor
       from {access.own_points(surveyor)} point
         left join (
-          select min(name) as first_tag, max(name) as last_tag, point_id as id_if_tagged
+          select min(name collate "C") as first_tag, max(name collate "C") as last_tag,
+            point_id as id_if_tagged
           from {access.own_tags(surveyor)} group by point_id) tags on id_if_tagged = point.id
       """,
     tags: "select * from {access.own_tags(surveyor)}",
