@@ -1597,6 +1597,27 @@ test "pages go by the bytes of projects, names and surveyors, whatever the datab
   })
 }
 
+test "a next is refused if any of its sort's keys is reversed" {
+  with_server_in(each(TextOrder.all), () => {
+    di = join("di")
+    for n in 1..=5 { _ = save(di, Sent { date: "2027-01-0{n}" }) }
+    for list in point_lists {
+      by_date = di.get("{list}?sort=date&limit=2").text_at("next")
+      expect ids_at(di, "{list}?sort=date&limit=2") == "1 2 | 3 4 | 5"
+      expect ids_at(di, "{list}?sort=date&limit=2", by_date) == "3 4 | 5"
+      for (sort, other) in [
+        ("date", "-date"),
+        ("project,date", "project,-date"),
+        ("project,date", "-project,date"),
+        ("", "-id"),
+      ] {
+        next = di.get("{list}?sort={sort}&limit=2").text_at("next")
+        expect (other, di.get("{list}?sort={other}&limit=2&after={next}").status()) == (other, 400)
+      }
+    }
+  })
+}
+
 // ## Listing tags
 
 data SeenTag is Json { name: Text, count: Int }
