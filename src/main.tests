@@ -2236,6 +2236,42 @@ test "following next gives each point once and in order, on either kind of datab
   })
 }
 
+// Returns the walks that differ from this one in one way that could change its order.
+fn Walk.neighbors(self) -> List<Walk> {
+  var walks: List<Walk> = [
+    Walk { ..self, is_team: not @is_team },
+    Walk { ..self, keys: @keys.reversed() },
+  ]
+  for at, key in @keys {
+    var keys: List<SortKey> = copy @keys
+    keys[at].is_descending = not key.is_descending
+    walks.extend([Walk { ..self, keys }, Walk { ..self, keys: copy @keys[..at] }])
+  }
+
+  walks
+}
+
+test "a next is refused by any search whose points are in another order" (
+  survey: Survey,
+  walks: [Walk; 6],
+) {
+  set_time_limit(5m)
+  with_server(() => {
+    (clients, pins) = survey.save_all()
+    for walk in walks {
+      next = page_at(clients[0], walk.path(), "").next else continue
+      for other in walk.neighbors() {
+        if clients[0].get("{other.path()}&after={next}").status() == 400 {
+          expect other.path() != walk.path()
+        } else {
+          expect (other.path(), other.items(other.expected(pins)))
+            == (other.path(), walk.items(walk.expected(pins)))
+        }
+      }
+    }
+  })
+}
+
 // ## A plain model of keys
 
 // Each of these differs from the first in one value, or in where one value ends.
