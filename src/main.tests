@@ -1618,6 +1618,25 @@ test "a next is refused if any of its sort's keys is reversed" {
   })
 }
 
+test "a next goes on after its point is deleted, however long its sort keys are" {
+  with_server_in(each(TextOrder.all), () => {
+    cy = join("cy")
+    for _ in 0..4 {
+      _ = save(cy, Sent { ..place_a, project: "測".repeat(200), name: "量".repeat(200) })
+    }
+
+    for (sort, first_id, rest) in [
+      ("project,name", 1, "2 | 3 | 4"),
+      ("-project,-name", 4, "3 | 2"),
+    ] {
+      first = cy.get("/points?sort={sort}&limit=1")
+      expect first.int_at("items.0.id") == first_id
+      expect cy.delete("/points/{first_id}").status() == 204
+      expect ids_at(cy, "/points?sort={sort}&limit=1", first.text_at("next")) == rest
+    }
+  })
+}
+
 // ## Listing tags
 
 data SeenTag is Json { name: Text, count: Int }
