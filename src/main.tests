@@ -2133,12 +2133,20 @@ test "the server agrees with plain lists of points and shares" (
 
 // ## A plain model of pages
 
-// These are in English order, which isn't that of their bytes.
+// The first four are in English order, which isn't that of their bytes. The others take as many
+// bytes as a point's text can, in UTF-8 and in JSON.
 table Label | spelling: Text {
   accented  | "été"
   lower     | "pier"
   upper     | "Wall"
   spaced    | "Wall 2"
+  widest    | "📍".repeat(200)
+  escaped   | "\u{1}".repeat(200)
+}
+
+// A tag can only be half as long.
+fn Label.as_tag(self) -> Text {
+  if self is :widest | :escaped { @spelling.first_bytes(@spelling.size / 2) } else { @spelling }
 }
 
 type Labels = List<Label> where it.size <= 3
@@ -2158,7 +2166,7 @@ fn Marker.sent(self) -> Sent {
     project: @project.spelling,
     name: @name.spelling,
     date: ["0001-01-01", "2027-02-01", "9999-12-31"][@day - 1],
-    tags: @tags.map(tag => tag.spelling),
+    tags: @tags.map(tag => tag.as_tag()),
   }
 }
 
@@ -2194,8 +2202,10 @@ fn Pin.value(self, key: SortKey) -> (Int, Text) {
   }
 }
 
+type WalkKeys = List<SortKey> where it.size <= 5
+
 // One way for Ann to page through her points.
-data Walk { is_team: Bool, is_tile: Bool, keys: SortKeys, limit: SmallId }
+data Walk { is_team: Bool, is_tile: Bool, keys: WalkKeys, limit: SmallId }
 
 fn Walk.sort(self) -> List<SortKey> { @keys.filter(key => @is_team or key.field is not :surveyor) }
 
@@ -2231,15 +2241,16 @@ fn Walk.items(self, pins: [Pin]) -> List<IdItem> {
   })
 }
 
-// Follows `next` to the end, and checks each page.
-fn Walk.expect_pages(self, ann: TestClient, pins: [Pin]) {
+// Follows `next` to the end, and checks each page. `between` is given each one's last point.
+fn Walk.expect_pages(self, ann: TestClient, pins: [Pin], between: fn(Pin)) {
   var left = @expected(pins), after = ""
   loop {
     page = page_at(ann, @path(), after)
     expect (@path(), page.items) == (@path(), @items(left.first_items(@limit)))
-    left.remove_range(0, page.items.size)
-    expect left.is_empty() == (page.next is none)
+    expect (left.size <= @limit) == (page.next is none)
     after = page.next else return
+    between(left[@limit - 1])
+    left.remove_range(0, @limit)
   }
 }
 
@@ -2251,7 +2262,22 @@ test "following next gives each point once and in order, on either kind of datab
   set_time_limit(5m)
   with_server_in(order, () => {
     (clients, pins) = survey.save_all()
-    for walk in walks { walk.expect_pages(clients[0], pins) }
+    for walk in walks {
+      walk.expect_pages(clients[0], pins, _ => {})
+    }
+  })
+}
+
+// The sort ends with every kind of text, so that a `next` has as much to hold as it can.
+test "any next goes on with what's left once its point is deleted" (survey: Survey, drawn: Walk) {
+  set_time_limit(5m)
+  by_text = [SortField.project, :name, :tags].map(field => SortKey { field, is_descending: false })
+  walk = Walk { ..drawn, keys: drawn.keys.first_items(2) + by_text }
+  with_server(() => {
+    (clients, pins) = survey.save_all()
+    walk.expect_pages(clients[0], pins, last => {
+      expect clients[Int(last.owner)].delete("/points/{last.id}").status() == 204
+    })
   })
 }
 
