@@ -67,9 +67,9 @@
 - The three routes that read points, `GET /tags`, `GET /shares` and `DELETE /shares` refuse a query
   parameter that they don't take. A point's delete refuses only `surveyor`. The others ignore any
   query.
-- If a page's last point has over 1,000 bytes in the fields that it's sorted by, and is then deleted,
-  its `next` gets 400 in the scope `mine`. In `team`, a `next` always goes on with what's left.
-- A `next` is only for the scope and the sort that it came from.
+- A `next` goes on with what's left, even if its page's last point is deleted or no longer shared.
+- A `next` is only for the scope and the sort that it came from, with each key in the same direction.
+  A repeated key that can't change the order makes no difference.
 - The join code is checked before anything else in a sign-up, so its 403 is the same for any name or
   password. It's never in a reply or the log. Without JOIN_CODE, `join_code` is ignored.
 - A password has at least 8 characters. A token lasts 30 days, and a surveyor has at most 20.

@@ -1,7 +1,7 @@
-// The `next` of a page of a team's points, which holds the sort keys of the page's last point.
+// The `next` of a page of points, which holds the sort keys of the page's last point.
 //
-// server/db_query's leaves out keys of over 1,000 bytes, and looks the point up again. That fails
-// once its share has ended, when the reader has to be able to go on with what's left.
+// server/db_query's doesn't know which way each key goes. It also leaves out keys of over 1,000
+// bytes and looks the point up again, which fails once that's deleted or its share has ended.
 import codec
 import error
 import filters { Filter, Sort }
@@ -10,7 +10,8 @@ import time { Date }
 
 pub type Value = null | int(Int) | text(Text) | date(Date)
 
-data Key is Json { sort: Text, value: Value }
+// `sort` is spelled as in a query, such as `-date`.
+pub data Key is Json { sort: Text, value: Value }
 
 // Older builds sent a bare list of keys. That has to be refused, since its page may have been in
 // the database's order for text.
@@ -23,21 +24,35 @@ pub fn next(order: [Sort], value_of: fn(Str) -> Value) -> Text {
   codec.base64_url(json.encode(Cursor { keys }))
 }
 
-// Passes the points that come after a `next`. Fails with 400 unless that was made for this order.
-pub fn points_after(cursor: Str, order: [Sort]) -> Filter {
-  sorts = without_repeats(order)
+// Fails with 400 unless the `next` was made for this order. Only a team's order has a `surveyor`,
+// so that tells the scopes apart too.
+pub fn keys_in(cursor: Str, order: [Sort]) -> List<Key> {
   keys = json.try_decode<Cursor>(codec.from_base64(cursor)?.utf8() else "")?.keys else []
-  if keys.map(key => key.sort) != sorts.map(spelling) { fail refusal() }
+  if keys.map(key => key.sort) != without_repeats(order).map(spelling) { fail refusal() }
+  keys
+}
 
+// Passes the points that come after the one with these keys.
+pub fn points_after(keys: [Key], order: [Sort]) -> Filter {
   // A point comes later if it's beyond one key, and ties on all of those before that.
   var ways = List<Filter>(), ties = List<Filter>()
-  for at, sort in sorts {
+  for at, sort in without_repeats(order) {
     (is_tied, is_beyond) = compared_with(sort, keys[at].value)
     ways.push(:all_of(ties + [is_beyond]))
     ties.push(is_tied)
   }
 
   :any_of(ways)
+}
+
+// Passes the points that tie with a key or are beyond it, in a way that an index can serve. Its
+// field mustn't have nulls.
+pub fn points_from(key: Key, sort: Sort) -> Filter {
+  filters.compare(
+    field_of(sort),
+    if sort.descending { :at_most } else { :at_least },
+    key.value.for_filter(),
+  )
 }
 
 // This is worded as the library's is.
@@ -48,15 +63,10 @@ pub fn refusal() -> error.Error {
 // Returns the tests that a point ties with `last`, and that it comes after it. A null sorts as the
 // largest value, and any comparison with one is false.
 fn compared_with(sort: Sort, last: Value) -> (Filter, Filter) {
-  field = field_of(sort)
-  value: filters.Value = match last {
-    :int(number) => :int(number)
-    :text(text) => :text(text)
-    :date(date) => :date(date)
-    :null => {
-      is_null = Filter.is_null(:field(filters.Name { text: field }))
-      return (is_null, if sort.descending { :none_of([is_null]) } else { filters.no_rows() })
-    }
+  (field, value) = (field_of(sort), last.for_filter())
+  if last is :null {
+    is_null = Filter.is_null(:field(filters.Name { text: field }))
+    return (is_null, if sort.descending { :none_of([is_null]) } else { filters.no_rows() })
   }
 
   is_beyond: Filter = if sort.descending {
@@ -66,6 +76,15 @@ fn compared_with(sort: Sort, last: Value) -> (Filter, Filter) {
   }
 
   (filters.compare(field, :equal, value), is_beyond)
+}
+
+fn Value.for_filter(self) -> filters.Value {
+  match self {
+    :null => :null
+    :int(number) => :int(number)
+    :text(text) => :text(text)
+    :date(date) => :date(date)
+  }
 }
 
 // Only a field's first use can affect the order, so a `next` has each at most once.

@@ -1637,6 +1637,26 @@ test "a next goes on after its point is deleted, however long its sort keys are"
   })
 }
 
+test "a next that holds what no point could is refused" {
+  with_server(() => {
+    ann = with_a_survey("ann")
+    for (sort, real, forged) in [
+      ("date", "2026-12-25", "0000-01-01"),
+      ("date", `{"date":"2026-12-25"}`, `{"int":1}`),
+      ("project", "Neill", `\u0000`),
+      ("project,name", "Neill", `\u0000`),
+      ("id", `{"int":1}`, `{"text":"1"}`),
+    ] {
+      for scope in ["mine", "team"] {
+        path = "/points?scope={scope}&sort={sort}&limit=1"
+        next = codec.from_base64(ann.get(path).text_at("next"))?.utf8() else panic("not a next")
+        reply = ann.get("{path}&after={codec.base64_url(next.replace(real, forged))}")
+        expect (path, forged, reply.status()) == (path, forged, 400)
+      }
+    }
+  })
+}
+
 // ## Listing tags
 
 data SeenTag is Json { name: Text, count: Int }

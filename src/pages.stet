@@ -37,20 +37,22 @@ pub fn read_page(
   if scope is :team { planned = team_search.with_own_tags(planned) }
 
   order = sort.map(by_own_tags) + tie_breakers(scope, sort)
-  if scope is :mine {
-    var page = to_query(rows, area, planned, order).page_in<Point>(edit tx, wanted)
-    points.fill_in(reader, edit tx, edit page.items, zoom)
-    return page
-  }
-
   unseen = match wanted.after {
-    some(cursor) => cursors.points_after(cursor, order)
+    some(cursor) => skip_seen(edit rows, cursors.keys_in(cursor, order), order)
     none => filters.everything()
   }
 
   query = to_query(rows, area, :all_of([planned, unseen]), order)
   page = query.page_in<Found>(edit tx, PageRequest { limit: wanted.limit })
-  items = team.fill_in(reader, edit tx, page.items, zoom)
+  items = match scope {
+    :mine => {
+      var own = page.items.map(found => found.point)
+      points.fill_in(reader, edit tx, edit own, zoom)
+      own
+    }
+    :team => team.fill_in(reader, edit tx, page.items, zoom)
+  }
+
   next = page.next.map(_ => cursors.next(order, field => value_of(items[items.size - 1], field)))
   Page { items, next }
 }
@@ -114,6 +116,35 @@ fn value_of(point: Point, field: Str) -> cursors.Value {
     "last_tag" => :text(point.tags.last() else return :null)
     "id_if_tagged" => if point.tags.is_empty() { :null } else { :int(point.id) }
     else => panic("a sort by any other field is refused")
+  }
+}
+
+// An index has each surveyor's points in the order of one of these, and then of their ids.
+const indexed_fields: List<Text> = ["id", "date", "project"]
+
+// Leaves out the points up to the `last` one that was sent, by narrowing the rows or by the filter
+// that it returns. Where an index has the order, Postgres needn't read those that are left out.
+fn skip_seen(edit rows: Rows, last: [cursors.Key], order: [Sort]) -> Filter {
+  if index_range(last) is some(range) {
+    rows.points = rows.points.where(range)
+    return filters.everything()
+  }
+
+  later = cursors.points_after(last, order)
+  if not indexed_fields.has(order[0].path[0]) { return later }
+  :all_of([cursors.points_from(last[0], order[0]), later])
+}
+
+// Returns the condition for what follows `last`, if the whole order is an index's.
+fn index_range(last: [cursors.Key]) -> sql.Where<Searched>? {
+  match last.map(key => (key.sort, key.value)) {
+    [("id", :int(id))] => "id > {id}"
+    [("-id", :int(id))] => "id < {id}"
+    [("date", :date(date)), ("id", :int(id))] => "(date, id) > ({date}, {id})"
+    [("-date", :date(date)), ("-id", :int(id))] => "(date, id) < ({date}, {id})"
+    [("project", :text(project)), ("id", :int(id))] => "(project, id) > ({project}, {id})"
+    [("-project", :text(project)), ("-id", :int(id))] => "(project, id) < ({project}, {id})"
+    else => none
   }
 }
 
