@@ -1,0 +1,95 @@
+#!/bin/bash
+# Counts the tags that Postgres reads for one request, which doesn't depend on the machine's speed.
+# A request that reads them all several times over, or looks up every point's, would get 504 on a
+# million points.
+set -e -o pipefail
+
+sql() { psql -qAt -v ON_ERROR_STOP=1 "$DATABASE_URL" -c "$1"; }
+start() {
+  "$PROGRAM" &>> server.log &
+  server=$!
+  for _ in $(seq 1200); do curl -fs "$URL/healthz" > /dev/null && return; sleep 0.05; done
+  exit 1
+}
+
+# A connection may keep its counts to itself until it closes.
+stop() {
+  kill $server
+  wait $server
+  server=
+  until [ "$(sql "select count(*) from pg_stat_activity where datname = current_database()")" = 1 ]; do
+    sleep 0.05
+  done
+}
+
+join() {
+  curl -fsS "$URL/join" --json "{\"name\": \"$1\", \"password\": \"a long password\"}" |
+    sed 's/.*"token":"\([^"]*\)".*/Authorization: Bearer \1/'
+}
+
+trap '[ -z "$server" ] || kill $server; wait' EXIT
+start
+ann=$(join ann)
+bo=$(join bo)
+curl -fsS -o /dev/null -H "$ann" "$URL/shares" --json '{"project": "Thames", "with": "bo"}'
+stop
+
+# This is a quarter of a million points, so Postgres gets a quarter of its usual memory.
+points=250000
+tags=$((3 * points))
+sql "
+  alter database $(sql 'select quote_ident(current_database())') set work_mem = '1MB';
+  insert into point (surveyor_id, id, latitude_e7, longitude_e7, world_x, world_y, project, date, name)
+  select id, n, 0, 0, 2 ^ 31, 2 ^ 31, 'Thames', date '2027-01-01' + n / 10000, 'point ' || n
+  from st_member, generate_series(1, $points) n where name = 'ann';
+  insert into tag select surveyor_id, id, 'kind ' || kind || ' value ' || id % 100
+  from point, generate_series(1, 3) kind;
+  analyze point, tag"
+
+counts() {
+  sql "
+    select seq_tup_read + (select sum(idx_tup_read) from pg_stat_user_indexes where relname = 'tag')
+      || ' ' || idx_scan
+    from pg_stat_user_tables where relname = 'tag'"
+}
+
+# check PERCENT CALLER PATH [CURL'S OPTIONS] expects it to read at most that much of the tags, and
+# to look up those of under half of the points.
+failures=0
+check() {
+  read -r old_reads old_lookups < <(counts)
+  start
+  curl -fsS -o /dev/null -H "${!2}" "$URL$3" "${@:4}"
+  stop
+  read -r reads lookups < <(counts)
+  percent=$((100 * (reads - old_reads) / tags))
+  if ((percent > $1 || lookups - old_lookups > points / 2)); then
+    echo "$percent% of the tags were read, by $((lookups - old_lookups)) lookups, for ${*:3}"
+    failures=$((failures + 1))
+  fi
+}
+
+search() { check "$1" "$2" "$3" -G --data-urlencode "filter=$4"; }
+anywhere() { echo "name contains '$1' or project contains '$1' or tags.name contains '$1'"; }
+
+# However many words there are, and however they're written, they share one pass.
+for filter in \
+  "tags.name contains 'bridge'" \
+  "tags.name contains 'bridge' or tags.name starts_with 'wall' or tags.name like '%kerb'" \
+  "($(anywhere bridge)) or ($(anywhere wall)) or (tags.name = 'kerb' or ($(anywhere weir)))" \
+  "project = 'Thames' and ($(anywhere bridge) or tags.any(name contains 'old' and name contains 'wall'))"
+do
+  for list in /points /tiles/0/0/0/points; do
+    search 150 ann "$list?scope=mine" "$filter"
+    search 150 bo "$list?scope=team" "$filter"
+  done
+done
+
+# A search needn't make that pass if its page fills early, or if the rest of its filter is narrow.
+for sort in '' -date project; do
+  search 10 ann "/points?sort=$sort" "$(anywhere kind) or $(anywhere wall)"
+done
+search 10 ann /points "date = 2027-01-08 and ($(anywhere bridge) or $(anywhere wall))"
+search 10 bo '/points?scope=team' "date = 2027-01-08 and ($(anywhere bridge) or $(anywhere wall))"
+
+[ $failures = 0 ]
