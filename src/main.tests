@@ -821,6 +821,23 @@ test "a search finds the surveyor's own points by project, date or tag" {
   })
 }
 
+test "any two fields of text can be compared, whatever the database's order" {
+  with_server_in(each(TextOrder.all), () => {
+    ann = join("ann")
+    _ = save(ann, Sent { project: "ann", name: "ann", tags: ["ann"] })
+    for scope in ["mine", "team"] {
+      fields = ["project", "name", "tags.name", if scope == "team" { "surveyor" } else { "name" }]
+      for first in fields {
+        for second in fields.filter(field => field != "tags.name") {
+          for sign in ["%3D", "%3C%3D", "+contains+"] {
+            expect names_at(ann, "/points?scope={scope}&filter={first}{sign}{second}") == "ann"
+          }
+        }
+      }
+    }
+  })
+}
+
 test "a point that's found by one tag has all of them" {
   with_server(() => {
     page = with_a_survey("ann").get("/points?filter={`tags.name = "stone"`.percent_encode()}")

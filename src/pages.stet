@@ -142,16 +142,17 @@ fn index_range(last: [cursors.Key]) -> sql.Where<Searched>? {
     [("-id", :int(id))] => "id < {id}"
     [("date", :date(date)), ("id", :int(id))] => "(date, id) > ({date}, {id})"
     [("-date", :date(date)), ("-id", :int(id))] => "(date, id) < ({date}, {id})"
-    [("project", :text(project)), ("id", :int(id))] => "(project, id) > ({project}, {id})"
-    [("-project", :text(project)), ("-id", :int(id))] => "(project, id) < ({project}, {id})"
+    [("project", :text(project)), ("id", :int(id))] =>
+      "(project collate ucs_basic, id) > ({project}, {id})"
+    [("-project", :text(project)), ("-id", :int(id))] =>
+      "(project collate ucs_basic, id) < ({project}, {id})"
     else => none
   }
 }
 
 // ## The rows
 
-// A point, with all that it can be sorted by. A filter compares text by its bytes, but a sort goes
-// by each column's collation. So a query for these has to collate by bytes each text that's sorted.
+// A point, with all that it can be sorted by. Its first and last tags have to be collated by bytes.
 pub data Searched is Row {
   point: TeamPoint,
   surveyor: Text,
@@ -159,13 +160,6 @@ pub data Searched is Row {
   last_tag: Text?,
   id_if_tagged: Int?,
 }
-
-// These are the columns of a `Searched` that come from its point. `ucs_basic` goes by bytes, and is
-// the collation that filters and the index of projects have.
-pub const point_columns: Sql = """
-  point.surveyor_id, point.id, point.latitude_e7, point.longitude_e7, point.world_x, point.world_y,
-  point.project collate ucs_basic as project, point.date, point.name collate ucs_basic as name
-  """
 
 // What a search reads. `owners` has the ids of those whose points may be among them.
 pub data Rows {
@@ -181,7 +175,7 @@ fn own_rows(surveyor: Surveyor) -> Rows {
     scope: :mine,
     owners: [surveyor.id],
     points: """
-      select {point_columns}, first_tag, last_tag, id_if_tagged, '' as surveyor
+      select point.*, first_tag, last_tag, id_if_tagged, '' as surveyor
       from {access.own_points(surveyor)} point
         left join (
           select min(name collate "C") as first_tag, max(name collate "C") as last_tag,
@@ -199,6 +193,34 @@ fn to_query(rows: Rows, area: Filter, filter: Filter, order: [Sort] = []) -> Que
   db_query.build("points", filter, order, name => table_for(rows, area, false, name), limits)
 }
 
+data Sortable is Row {
+  point: Searched,
+  surveyor_bytes: Text,
+  project_bytes: Text,
+  name_bytes: Text,
+}
+
+// A filter compares text by its bytes, but a sort would go by the database's order.
+fn sortable(points: sql.Rows<Searched>) -> sql.Rows<Sortable> {
+  """
+    select *, surveyor collate ucs_basic as surveyor_bytes,
+      project collate ucs_basic as project_bytes, name collate ucs_basic as name_bytes
+    from {points}
+    """
+}
+
+// The field keeps its own collation, which Postgres needs in order to compare it with a tag.
+fn text_field(
+  name: sql.ColumnOf<Sortable>,
+  bytes: sql.ColumnOf<Sortable>,
+  is_hidden: Bool = false,
+) -> db_query.FieldOf<Sortable> {
+  db_query.column(name, :text, is_hidden: is_hidden)
+    .compared_by(db_query.column(bytes, :text), unchanged)
+}
+
+fn unchanged(value: filters.Value) -> filters.Value { value }
+
 // Says what a filter may name.
 fn table_for(rows: Rows, area: Filter, is_for_client: Bool, name: Str) -> db_query.Table {
   from rows
@@ -206,15 +228,15 @@ fn table_for(rows: Rows, area: Filter, is_for_client: Bool, name: Str) -> db_que
 
   match name {
     "points" => db_query.table(
-      rows.points,
+      sortable(rows.points),
       fields: [
-        db_query.column("surveyor", :text, is_hidden: is_for_client and rows.scope is :mine),
+        text_field("surveyor", "surveyor_bytes", is_hidden: is_for_client and rows.scope is :mine),
         db_query.column("id", :int),
         db_query.column("latitude_e7", :int),
         db_query.column("longitude_e7", :int),
-        db_query.column("project", :text),
+        text_field("project", "project_bytes"),
         db_query.column("date", :date),
-        db_query.column("name", :text),
+        text_field("name", "name_bytes"),
         db_query.column("world_x", :int, is_hidden: true),
         db_query.column("world_y", :int, is_hidden: true),
         db_query.column("surveyor_id", :text, is_hidden: is_for_client),

@@ -66,9 +66,9 @@ pub fn given_to(reader: Surveyor, edit tx: Tx) -> (List<Text>, List<Text>) {
 pub fn searched_points(reader: Surveyor, owners: [Text], projects: [Text]) -> sql.Rows<Searched> {
   // The `where` leaves nothing out. It lets Postgres use its indexes to skip other points.
   """
-    select {pages.point_columns}, tags.*,
-      ((select jsonb_object_agg(id, name) from {access.names()} owner where id = any({owners}))
-        ->> point.surveyor_id) collate "C" as surveyor
+    select point.*, tags.*,
+      (select jsonb_object_agg(id, name) from {access.names()} owner where id = any({owners}))
+        ->> point.surveyor_id as surveyor
     from {access.team_points(reader)} point
       left join lateral (
         select min(tag.name collate "C") as first_tag, max(tag.name collate "C") as last_tag,
