@@ -7,6 +7,7 @@ import ./access { Surveyor, TeamPoint, TeamTag }
 import ./cursors
 import ./points { Point }
 import ./search { Scope }
+import ./tag_tests
 import ./team { Found }
 import ./team_search
 import ./tiles { Zoom }
@@ -33,16 +34,22 @@ pub fn read_page(
   // count against the limits. So check it first, as it was sent.
   _ = db_query.build("points", filter, sort, name => table_for(rows, area, true, name))
 
-  var planned = plan_tags(edit tx, edit rows, area, filter)
-  if scope is :team { planned = team_search.with_own_tags(planned) }
-
   order = sort.map(by_own_tags) + tie_breakers(scope, sort)
-  unseen = match wanted.after {
-    some(cursor) => skip_seen(edit rows, cursors.keys_in(cursor, order), order)
-    none => filters.everything()
+  left = match wanted.after {
+    some(cursor) =>
+      Filter.all_of([filter, skip_seen(edit rows, cursors.keys_in(cursor, order), order)])
+    none => filter
   }
 
-  query = to_query(rows, area, :all_of([planned, unseen]), order)
+  var planned = if tag_tests.has_word_under_or(filter) {
+    plan_words(edit tx, edit rows, area, left, order[0], wanted.limit)
+  } else {
+    plan_tags(edit tx, edit rows, area, left)
+  }
+
+  if scope is :team { planned = team_search.with_own_tags(planned) }
+
+  query = to_query(rows, area, planned, order)
   page = query.page_in<Found>(edit tx, PageRequest { limit: wanted.limit })
   items = match scope {
     :mine => {
@@ -61,7 +68,7 @@ pub fn read_page(
 
 // Returns a filter that passes the same points, and is quicker to run.
 fn plan_tags(edit tx: Tx, edit rows: Rows, area: Filter, filter: Filter) -> Filter {
-  if rows.scope is :mine or not may_name_tags(filter) { return filter }
+  if rows.scope is :mine or not tag_tests.are_in(filter) { return filter }
 
   // Postgres tests all of a team's points in the area before it sorts them. For a few, it's quicker
   // to look up each one's tags, and for many, to read all of their owners' tags once.
@@ -73,13 +80,43 @@ fn plan_tags(edit tx: Tx, edit rows: Rows, area: Filter, filter: Filter) -> Filt
   filter
 }
 
-fn may_name_tags(filter: Filter) -> Bool { filter.paths()?.has(["tags"]) else true }
+// Does the same for a search box's filter. Postgres guesses that a third of all tags contain any
+// word, which would be too many to hash. So it looks up each point's tags, which is only quicker if
+// it doesn't have to try many points.
+fn plan_words(
+  edit tx: Tx,
+  edit rows: Rows,
+  area: Filter,
+  filter: Filter,
+  first_key: Sort,
+  limit: Int,
+) -> Filter {
+  planned = search.point_by_point(tag_tests.merged(filter))
+  candidates = to_query(rows, area, tag_tests.left_out(filter))
+  if not is_crowded(candidates, edit tx) { return planned }
+
+  // In an index's order it stops once the page is full, so see whether that's soon.
+  if rows.scope is :mine and index_order(first_key) is some(order) {
+    first = Rows {
+      ..rows,
+      points: "select * from {candidates.rows<Searched>()} order by {order} limit 100000",
+    }
+
+    if has_more_than(limit, to_query(first, area, planned), edit tx) { return planned }
+  }
+
+  // Every id is positive, but Postgres guesses that few are, and so it reads the tags just once.
+  rows.tags = rows.tags.where("surveyor_id = any({rows.owners}) and least(point_id, 1) = 1")
+  planned
+}
+
+// Looking up the tags of this many points takes a second or two.
+fn is_crowded(query: Query, edit tx: Tx) -> Bool { has_more_than(200_000, query, edit tx) }
 
 data Numbered is Row { id: Int }
 
-// Looking up the tags of this many points takes a second or two.
-fn is_crowded(query: Query, edit tx: Tx) -> Bool {
-  tx.one<Int>("select id from {query.rows<Numbered>()} offset 200000 limit 1") is not none
+fn has_more_than(count: Int, query: Query, edit tx: Tx) -> Bool {
+  tx.one<Int>("select id from {query.rows<Numbered>()} offset {count} limit 1") is not none
 }
 
 // ## The order
@@ -119,8 +156,21 @@ fn value_of(point: Point, field: Str) -> cursors.Value {
   }
 }
 
-// An index has each surveyor's points in the order of one of these, and then of their ids.
-const indexed_fields: List<Text> = ["id", "date", "project"]
+type IndexOrder {}
+
+// Returns the order of the index that has a surveyor's points by this key, if there's one.
+fn index_order(key: Sort) -> sql.Fragment<IndexOrder>? {
+  match key.path {
+    ["id"] => if key.descending { "id desc" } else { "id" }
+    ["date"] => if key.descending { "date desc, id desc" } else { "date, id" }
+    ["project"] => if key.descending {
+      "project collate ucs_basic desc, id desc"
+    } else {
+      "project collate ucs_basic, id"
+    }
+    else => none
+  }
+}
 
 // Leaves out the points up to the `last` one that was sent, by narrowing the rows or by the filter
 // that it returns. Where an index has the order, Postgres needn't read those that are left out.
@@ -131,7 +181,7 @@ fn skip_seen(edit rows: Rows, last: [cursors.Key], order: [Sort]) -> Filter {
   }
 
   later = cursors.points_after(last, order)
-  if not indexed_fields.has(order[0].path[0]) { return later }
+  if index_order(order[0]) is none { return later }
   :all_of([cursors.points_from(last[0], order[0]), later])
 }
 
@@ -237,8 +287,8 @@ fn table_for(rows: Rows, area: Filter, is_for_client: Bool, name: Str) -> db_que
         text_field("project", "project_bytes"),
         db_query.column("date", :date),
         text_field("name", "name_bytes"),
-        db_query.column("world_x", :int, is_hidden: true),
-        db_query.column("world_y", :int, is_hidden: true),
+        db_query.column("world_x", :int, is_hidden: is_for_client),
+        db_query.column("world_y", :int, is_hidden: is_for_client),
         db_query.column("surveyor_id", :text, is_hidden: is_for_client),
         db_query.column("first_tag", :text, is_hidden: is_for_client),
         db_query.column("last_tag", :text, is_hidden: is_for_client),
