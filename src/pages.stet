@@ -34,7 +34,7 @@ pub fn read_page(
   // count against the limits. So check it first, as it was sent.
   _ = db_query.build("points", filter, sort, name => table_for(rows, area, true, name))
 
-  order = sort.map(by_own_tags) + tie_breakers(scope, sort)
+  order = (sort + tie_breakers(scope, sort)).map(by_own_field)
   left = match wanted.after {
     some(cursor) =>
       Filter.all_of([filter, skip_seen(edit rows, cursors.keys_in(cursor, order), order)])
@@ -128,9 +128,11 @@ fn tie_breakers(scope: Scope, sort: [Sort]) -> List<Sort> {
   }
 }
 
-// A sort by tags goes by a point's least value, or its greatest if it's descending.
-fn by_own_tags(key: Sort) -> Sort {
+// Names the field of a point's own row that the key goes by. For its tags, that has their least
+// value, or their greatest if it's descending.
+fn by_own_field(key: Sort) -> Sort {
   field = match key.path {
+    ["surveyor"] => "surveyor_bytes"
     ["tags", "name"] => if key.descending { "last_tag" } else { "first_tag" }
     ["tags", "point_id"] => "id_if_tagged"
     else => return key
@@ -142,7 +144,7 @@ fn by_own_tags(key: Sort) -> Sort {
 // Returns what a field that a search can be sorted by holds for this point.
 fn value_of(point: Point, field: Str) -> cursors.Value {
   match field {
-    "surveyor" => :text(point.surveyor else panic("a team's point has its surveyor"))
+    "surveyor_bytes" => :text(point.surveyor else panic("a team's point has its surveyor"))
     "id" => :int(point.id)
     "latitude_e7" => :int(point.latitude_e7)
     "longitude_e7" => :int(point.longitude_e7)
@@ -263,10 +265,8 @@ fn sortable(points: sql.Rows<Searched>) -> sql.Rows<Sortable> {
 fn text_field(
   name: sql.ColumnOf<Sortable>,
   bytes: sql.ColumnOf<Sortable>,
-  is_hidden: Bool = false,
 ) -> db_query.FieldOf<Sortable> {
-  db_query.column(name, :text, is_hidden: is_hidden)
-    .compared_by(db_query.column(bytes, :text), unchanged)
+  db_query.column(name, :text).compared_by(db_query.column(bytes, :text), unchanged)
 }
 
 fn unchanged(value: filters.Value) -> filters.Value { value }
@@ -280,7 +280,7 @@ fn table_for(rows: Rows, area: Filter, is_for_client: Bool, name: Str) -> db_que
     "points" => db_query.table(
       sortable(rows.points),
       fields: [
-        text_field("surveyor", "surveyor_bytes", is_hidden: is_for_client and rows.scope is :mine),
+        db_query.column("surveyor", :text, is_hidden: is_for_client and rows.scope is :mine),
         db_query.column("id", :int),
         db_query.column("latitude_e7", :int),
         db_query.column("longitude_e7", :int),
@@ -290,12 +290,14 @@ fn table_for(rows: Rows, area: Filter, is_for_client: Bool, name: Str) -> db_que
         db_query.column("world_x", :int, is_hidden: is_for_client),
         db_query.column("world_y", :int, is_hidden: is_for_client),
         db_query.column("surveyor_id", :text, is_hidden: is_for_client),
+        db_query.column("surveyor_bytes", :text, is_hidden: is_for_client),
         db_query.column("first_tag", :text, is_hidden: is_for_client),
         db_query.column("last_tag", :text, is_hidden: is_for_client),
         db_query.column("id_if_tagged", :int, is_hidden: is_for_client),
       ],
       rule: area,
-      key: if rows.scope is :mine { ["id"] } else { ["surveyor", "id"] },
+      // A key can't be hidden, but a query that's only for checking a client's search is never run.
+      key: if is_for_client or rows.scope is :mine { ["id"] } else { ["surveyor_bytes", "id"] },
       relations: [db_query.relation("tags", "id", "tags", "point_id")],
     )
     "tags" => db_query.table(
