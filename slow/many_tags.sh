@@ -1,6 +1,7 @@
 #!/bin/bash
-# Searches a million shared points that have several tags each. It prints the times, and takes about
-# two minutes. To run it, copy it to test/ and use `stet test --scripts --only many_tags`.
+# Searches a million shared points that have several tags each, and lists those. It prints the times,
+# and takes about two minutes. To run it, copy it to test/ and use
+# `stet test --scripts --only many_tags`.
 set -e -o pipefail
 
 "$PROGRAM" 2> server.log &
@@ -60,3 +61,19 @@ search_both "$(in_tags bridge wall kerb)" '7 500000'
 search_both "$(anywhere bridge) or $(anywhere wall)" '7 999999'
 search_both "$(in_tags gate weir stile)" ''
 search_both "$(anywhere gate) or $(anywhere weir)" ''
+
+# first_tags VALUE... expects Fay's first page to have "bridge", and then those values of kind 1.
+first_tags() {
+  ask fay '/tags?scope=team&limit=10'
+  kinds=$(printf ',{"name":"kind 1 value %s","count":10000}' "$@")
+  grep -qF '{"items":[{"name":"bridge","count":1}'"$kinds"'],"next":' reply.json
+}
+
+add_kinds 4 8
+first_tags 0 1 10 11 12 13 14 15 16
+ask fay "/tags?scope=team&limit=10&after=$(sed 's/.*"next":"\([^"]*\)".*/\1/' reply.json)"
+grep -qF '{"items":[{"name":"kind 1 value 17",' reply.json
+
+curl -fsS -H "$ed" -X DELETE "$URL/shares?from=ed&with=fay&project=project+0"
+first_tags 1 11 12 13 14 15 16 17 18
+search fay team "$(in_tags bridge wall kerb)" 7
