@@ -92,4 +92,12 @@ done
 search 10 ann /points "date = 2027-01-08 and ($(anywhere bridge) or $(anywhere wall))"
 search 10 bo '/points?scope=team' "date = 2027-01-08 and ($(anywhere bridge) or $(anywhere wall))"
 
+# Any page of a team's tags makes one pass too, whether it has few of the names or all that are left.
+start
+next=$(curl -fsS -H "$bo" "$URL/tags?scope=team&limit=150" | sed 's/.*"next":"\([^"]*\)".*/\1/')
+stop
+for limit in 1 10 1000; do
+  for after in '' "$next"; do check 120 bo "/tags?scope=team&limit=$limit&after=$after"; done
+done
+
 [ $failures = 0 ]
