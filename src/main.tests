@@ -1834,28 +1834,29 @@ test "a team's tags leave out a giver's private points, in both their names and 
   })
 }
 
-// Of Ann's 200 points, those whose ids leave `private` over when divided by 3 aren't shared. Each
-// has 15 tags of its own, which is enough for many to have the same hash.
+// Ann's points aren't shared if their ids leave `private` over when divided by 3. Each has tags of
+// its own, and there are enough for many to have the same hash. With 6,000 points, some of their
+// blocks are sampled and most aren't.
 test "thousands of tags are each listed once, however the shared and private points alternate" {
-  private = each(0..3)
+  (private, points, tags_each) = each((0, 200, 15), (1, 200, 15), (2, 200, 15), (0, 6_000, 1))
   with_server(() => {
     (ann, bo) = (join("ann"), join("bo"))
     run_sql("""
       insert into point (surveyor_id, id, latitude_e7, longitude_e7, world_x, world_y, project, date, name)
       select id, n, 0, 0, 2 ^ 31, 2 ^ 31, case when n % 3 = {private} then 'Medway' else 'Thames' end,
         '2027-01-07', ''
-      from st_member, generate_series(1, 200) n where name = 'ann'
+      from st_member, generate_series(1, {points}) n where name = 'ann'
       """)
     run_sql(
-      "insert into tag select surveyor_id, id, n || '/' || id from point, generate_series(1, 15) n"
+      "insert into tag select surveyor_id, id, n || '/' || id from point, generate_series(1, {tags_each}) n"
     )
     _ = share(ann, "Thames", "bo")
 
     for (reader, scope) in [(ann, "mine"), (bo, "team")] {
       var names = List<Text>()
-      for id in 1..=200 {
+      for id in 1..=points {
         if scope == "team" and id % 3 == private { continue }
-        for n in 1..=15 { names.push("{n}/{id}") }
+        for n in 1..=tags_each { names.push("{n}/{id}") }
       }
 
       names.sort()

@@ -83,12 +83,21 @@ fn shared_blocks(reader: Surveyor, edit tx: Tx, scope: Scope) -> sql.Rows<Block>
     """
 }
 
+const is_in_block: Sql = """
+  given.surveyor_id = block.giver_id and given.point_id between block.first_id and block.last_id
+    and (block.bits >> (given.point_id % 64)::int) & 1 = 1
+  """
+
+// There's no bound if few tags are left.
+const is_within_bound: Sql = "(name > (select name from bound)) is not true"
+
 // Counts the first tags that follow `after`, on the reader's own points and on those in `blocks`.
 // That's more than `limit` of them, or else all that are left. A point has each of its tags once.
 //
 // A million long tags don't fit in the database's memory, so a first pass finds a `bound` to stop
 // at. It keeps just the least tag for each of 8,192 hashes. Those all differ, so however the hashes
-// fall, over `limit` tags are at or before the bound.
+// fall, over `limit` tags are at or before the bound. Shared tags are slower to read, so that pass
+// takes only one block in 16, which just makes the bound looser.
 fn first_tags(
   reader: Surveyor,
   blocks: sql.Rows<Block>,
@@ -97,22 +106,24 @@ fn first_tags(
 ) -> sql.Rows<TagCount> {
   """
     with block as materialized (select * from {blocks} shared),
-      used as not materialized (
-        select name collate "C" as name from {access.own_tags(reader)}
+      own as not materialized (select name collate "C" as name from {access.own_tags(reader)}),
+      given as not materialized (
+        select surveyor_id, point_id, name collate "C" as name from {access.team_tags(reader)}),
+      sampled as (
+        select name from own
         union all
-        select shared.name collate "C" from block, lateral (
-          select tag.name from {access.team_tags(reader)} tag
-          where tag.surveyor_id = block.giver_id
-            and tag.point_id between block.first_id and block.last_id
-            and (block.bits >> (tag.point_id % 64)::int) & 1 = 1
-          offset 0) shared),
+        select name from block, lateral (select name from given where {is_in_block} offset 0) shared
+        where hashtext(giver_id || first_id) & 15 = 0),
       bound as (
-        select min(name) as name from used where name > {after}
+        select min(name) as name from sampled where name > {after}
         group by hashtext(name) & 8191 order by 1 offset {limit} limit 1),
-      counted as materialized (
-        select name, count(*) as count from used
-        where name > {after} and (name > (select name from bound)) is not true
-        group by name)
+      wanted as (
+        select name from own where name > {after} and {is_within_bound}
+        union all
+        select name from block, lateral (
+          select name from given where name > {after} and {is_within_bound} and {is_in_block}
+          offset 0) shared),
+      counted as materialized (select name, count(*) as count from wanted group by name)
     select name, count from counted
     """
 }
