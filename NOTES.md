@@ -1,10 +1,7 @@
 # Notes
 
 ## Open questions
-- **Should `GET /tags?scope=team` have the tags on a teammate's private points?** The ticket adds
-  "the tags of the teammates who share with me", but rule 6 says that no reply to me depends on the
-  points that they aren't sharing. Rule 6 stands, so only the points in a project that's shared with
-  me add to the names and the counts.
+None.
 
 ## What must always hold
 1. At every zoom from 0 to 24, every point that I may read is in exactly one tile: its global pixel
@@ -32,6 +29,8 @@
 15. Following `next` to the end gives me each matching point that was there throughout exactly once,
     in order, in either scope.
 16. No reply depends on the order that the database has for text.
+17. Of a teammate's points, only those that are shared with me add to the names and the counts in my
+    team's list of tags.
 
 ## Other rules
 - A point on the line between two pixels belongs to the one east or south of it.
@@ -72,6 +71,8 @@
   A repeated key that can't change the order makes no difference.
 - The join code is checked before anything else in a sign-up, so its 403 is the same for any name or
   password. It's never in a reply or the log. Without JOIN_CODE, `join_code` is ignored.
+- Guesses at the join code aren't limited.
+- Saves may be slower for up to a minute in a first upload, until Postgres has sampled the table.
 - A password has at least 8 characters. A token lasts 30 days, and a surveyor has at most 20.
 - A surveyor may keep 1,000,000 points. One more gets 409 `too_many_points`, until they delete some.
 - A search, a tile's fetch or a list of tags gets 504 after 10 s. Of those together, each copy of the
