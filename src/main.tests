@@ -821,6 +821,28 @@ test "a search finds the surveyor's own points by project, date or tag" {
   })
 }
 
+test "a search for several words finds a point by any one of them, and finds it once" {
+  (bridge, wall) = (`tags.name contains "BRI"`, `tags.name starts_with "wa"`)
+  with_server(() => {
+    ann = with_a_survey("ann")
+    for (filter, names) in [
+      ("{bridge} or {wall} or tags.name like '%one'", "a b c"),
+      ("({wall} or name = 'd') or (project = 'none' or {bridge})", "a b c d"),
+      ("{wall} or not {bridge}", "b d"),
+      ("not ({wall} or {bridge})", "d"),
+      ("{wall} or {bridge} and tags.name = 'stone'", "a b"),
+      ("({wall} or {bridge}) and (name = 'c' or tags.name contains 'stone')", "a b c"),
+    ] {
+      for list in point_lists {
+        for scope in ["mine", "team"] {
+          path = "{list}?scope={scope}&limit=2&filter={filter.percent_encode()}"
+          expect (filter, names_at(ann, path)) == (filter, names)
+        }
+      }
+    }
+  })
+}
+
 test "any two fields of text can be compared, whatever the database's order" {
   with_server_in(each(TextOrder.all), () => {
     ann = join("ann")
