@@ -6,9 +6,9 @@ draws a marker on the same pixel. NOTES.md has the open questions and the finer 
 
 ## Running it
 
-It needs Postgres 14 or later. `stet build` writes the program to tmp/main, which takes its database
-from DATABASE_URL and listens on HOST and PORT (127.0.0.1:8080). Or, to build it and run it on a
-development database:
+It needs Postgres 14 or later, with a UTF-8 database in any locale. `stet build` writes the program to
+tmp/main, which takes its database from DATABASE_URL and listens on HOST and PORT (127.0.0.1:8080).
+Or, to build it and run it on a development database:
 
     stet run
 
@@ -53,7 +53,7 @@ To upgrade, stop the older copies before you start this one. They don't know sha
 a delete that names a `surveyor` for one of the caller's own points. Those from before JOIN_CODE
 won't start again on the upgraded database. The keys of their saves are forgotten, so a retry of one
 of those saves its point again. From the first release, the upgrade takes about 25 s for each
-million points.
+million points. A `next` that an older build gave may get 400.
 
 ## Routes
 
@@ -94,7 +94,8 @@ Both lists of points take these:
   by `=`, `!=`, `<`, `<=`, `>`, `>=`, `in (…)`, `contains`, `starts_with` or `like`, joined by
   `and`, `or` and `not`. To find points that lack a tag, write `not tags.name = "statue"`.
 - `sort` lists fields, as in `-date,project`. By default, points are in the order they were saved.
-  In `team` they're ordered by `surveyor` and then `id`, which also break ties.
+  In `team` they're ordered by `surveyor` and then `id`, which also break ties. Text is ordered by
+  its bytes.
 - `limit` is a page's size, which is 1,000 at most and by default. Pass a page's `next` as `after`
   for the one that follows. The last page has no `next`.
 
@@ -105,11 +106,23 @@ name in `field`.
 A page in `team` sorts all of the points that match, which takes about a second for a million, or
 six if it's by their tags. A narrow filter or a small tile takes far less.
 
+No index serves `contains`, `starts_with` or `like`, so looking for a rare word in tags reads all of
+the scope's. In `team` that includes the givers' private tags, though they never match. Words that are
+joined by `or` share one pass, but each is tried on every tag. On four cores, with a million points of
+three tags each:
+- Three words in the tags, or two in the names, projects and tags, take one or two seconds, even if
+  nothing matches. With eight tags each, it's two or three.
+- Each further word adds about a third of a second, or more if it's joined by `and`. So a filter of
+  some 30 words gets 504, and a shorter one may on a busy database.
+- Until Postgres has sampled an upload of that size, these can take several times as long.
+
 `GET /tags` takes `scope`, `limit` and `after`. Tags that differ in any way are separate, and they're
 ordered by their bytes. `team` also counts the points that are shared with you, but none of their
 surveyors' private ones. A `next` goes on even if its page's last tag is gone. Each page reads all of
-the scope's tags, which takes one or two seconds for a million of your own, and two to six for a
-million that are shared. So several million may get 504, as a search would.
+the scope's tags. For a million points with eight each, that takes about three seconds if they're your
+own. If they're shared, it takes two to four with `limit=10`, and three to six for a page of all their
+names. So a team's list may get 504 from about 12 million tags, and from 20 million with any `limit`.
+Its reader can then only end some shares. A slower or busier database gets there sooner.
 
 ## What's proved
 
@@ -167,6 +180,13 @@ At run time:
 - That the row is the true Mercator formula's. It's compared with 60-digit values and with floats.
 - That a tile's fetch or a search returns the right points. The server is compared with a plain list
   over generated saves and deletes, and is tried on a tile's first and last pixels.
+- That following `next` gives each point once and in order, even if each page's last is deleted, and
+  that another order refuses it. Both scopes are compared with a plain list, over generated sorts and
+  filters and the longest text.
+- That no reply depends on the database's order for text. The server's tests run with every column of
+  text in English order, but none has a database whose own locale is English.
+- That a search for several words, or a page of a team's tags, reads the tags about once. They're timed
+  on a million points in slow/many_tags.sh, which is run by hand.
 - That only a point's surveyor can delete or share it, and that nobody else sees it without a share.
   The server is compared with plain lists over generated points, shares, sorts and pages.
 - That one surveyor's replies are the same whatever another has saved, deleted or shared that isn't

@@ -1,5 +1,8 @@
 # Reviews
 
+Each review describes the commit that it names. The two bugs and the limits below have since been
+mended, except for guesses at the join code and slower saves in a first upload, which the owner accepts.
+
 ## 2027-01-07, at a39c6e0
 
 **No bug found.** All of this went to the built server, on Postgres 15 and four cores:
