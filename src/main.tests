@@ -2073,7 +2073,7 @@ fn TeamMark.value(self, key: SortKey) -> (Int, Text) {
     :longitude => (@mark.spot.longitude_e7, "")
     :name => (0, "")
     :tags | :tagged_id if tags.is_empty() => (1, "")
-    :tagged_id => (@id, "")
+    :tagged_id => (0, @id.zero_pad(3))
     :tags => (0, tags[if key.is_descending { tags.size - 1 } else { 0 }])
   }
 }
