@@ -53,7 +53,8 @@ To upgrade, stop the older copies before you start this one. They don't know sha
 a delete that names a `surveyor` for one of the caller's own points. Those from before JOIN_CODE
 won't start again on the upgraded database. The keys of their saves are forgotten, so a retry of one
 of those saves its point again. From the first release, the upgrade takes about 25 s for each
-million points. A `next` that an older build gave may get 400.
+million points. Those keep their ids, and their surveyors go on from the last id that anyone was
+given. A `next` that an older build gave may get 400.
 
 ## Routes
 
@@ -84,8 +85,8 @@ same as any save's.
 
 A share is one-way, only lets its reader read, and can't be passed on. Its project has to match
 exactly, and names match as they do at sign-in. An unknown name gets 404 `no_such_surveyor`. You may
-have given 1,000 at a time, and one more gets 409 `too_many_shares`. A reader can tell from gaps in
-your points' ids that you've saved others.
+have given 1,000 at a time, and one more gets 409 `too_many_shares`. There's no limit on those that
+you're given. A reader can tell from gaps in your points' ids that you've saved others.
 
 Both lists of points take these:
 - `scope` is `mine` by default. `team` adds the points that are shared with you, and gives every
@@ -94,14 +95,14 @@ Both lists of points take these:
   by `=`, `!=`, `<`, `<=`, `>`, `>=`, `in (…)`, `contains`, `starts_with` or `like`, joined by
   `and`, `or` and `not`. To find points that lack a tag, write `not tags.name = "statue"`.
 - `sort` lists fields, as in `-date,project`. By default, points are in the order they were saved.
-  In `team` they're ordered by `surveyor` and then `id`, which also break ties. Text is ordered by
+  In `team` they're ordered by `surveyor` and then `id`, ascending, which also break ties. Text is ordered by
   its bytes.
 - `limit` is a page's size, which is 1,000 at most and by default. Pass a page's `next` as `after`
   for the one that follows. The last page has no `next`.
 
 `GET /points` also takes `zoom`, and `GET /points/:id` takes only that and `surveyor`. On these three
 routes, `GET /tags`, `GET /shares` and `DELETE /shares`, any other query parameter gets 400, with its
-name in `field`.
+name in `field`. The other routes ignore their query.
 
 A page in `team` sorts all of the points that match, which takes about a second for a million, or
 six if it's by their tags. A narrow filter or a small tile takes far less.

@@ -2,6 +2,9 @@
 //
 // A position is rounded just once, to a pixel at zoom 24, which is the deepest. A pixel has its
 // west and north edges, and not its east and south ones.
+//
+// Each point is stored with that pixel, by which tiles find it. So a change here needs a migration
+// that works those out again, and that replaces the constraints on them.
 must not panic
 
 import ./mercator
