@@ -763,17 +763,34 @@ test "a point, its tags and its count are saved together, whatever fails" {
 
 // ## Searching
 
-data SeenPage is Json { items: List<Sent>, next: Text? }
+data SeenPage<T> { items: List<T>, next: Text? }
+
+SeenPage<T: Json> is Json
+
+// `path` has to have a `?`.
+fn page_at<T: Json + Owned>(surveyor: TestClient, path: Str, after: Str = "") -> SeenPage<T> {
+  reply = surveyor.get("{path}&after={after}")
+  json.try_decode<SeenPage<T>>(reply.body) else panic("not a page: {reply.body}")
+}
+
+// Follows `next` to the end, and returns each page's items as `show` writes them.
+fn pages_at<T: Json + Owned>(
+  surveyor: TestClient,
+  path: Str,
+  first_after: Str = "",
+  show: fn(T) -> Text,
+) -> List<List<Text>> {
+  var pages = List<List<Text>>(), after = Text(first_after)
+  loop {
+    page = page_at<T>(surveyor, path, after)
+    pages.push(page.items.map(item => show(item)))
+    after = page.next else return pages
+  }
+}
 
 // Returns the names of the points on every page, in order, as in "a b c".
 fn names_at(surveyor: TestClient, path: Str) -> Text {
-  var names = List<Text>(), after = ""
-  loop {
-    reply = surveyor.get("{path}&after={after}")
-    page = json.try_decode<SeenPage>(reply.body) else panic("not a page: {reply.body}")
-    for item in page.items { names.push(item.name) }
-    after = page.next else return names.join(" ")
-  }
+  pages_at<Sent>(surveyor, path, point => point.name).flat_map(page => page).join(" ")
 }
 
 fn search_for(surveyor: TestClient, filter: Str) -> Text {
@@ -1152,16 +1169,13 @@ SeenShare is Json {
   reader as "with"
 }
 
-data SharePage is Json { items: List<SeenShare>, next: Text? }
-
 // Returns the shares on every page, each as in "ann Thames bo".
 fn shares_of(surveyor: TestClient, limit: Int = 2) -> List<Text> {
-  var shares = List<Text>(), after = ""
-  loop {
-    page = json.decode<SharePage>(surveyor.get("/shares?limit={limit}&after={after}").body)
-    for item in page.items { shares.push("{item.giver} {item.project} {item.reader}") }
-    after = page.next else return shares
-  }
+  pages_at<SeenShare>(
+    surveyor,
+    "/shares?limit={limit}",
+    item => "{item.giver} {item.project} {item.reader}",
+  ).flat_map(page => page)
 }
 
 test "a share is made once, and is listed for just its two surveyors" {
@@ -1394,18 +1408,14 @@ test "a share doesn't let its reader delete, and a delete that names a surveyor 
 
 const site_tile = "/tiles/18/130981/87177/points"
 
-data TeamItem is Json { surveyor: Text, id: Int }
-data TeamPage is Json { items: List<TeamItem>, next: Text? }
-
 // Returns the points on every page, in order, as in "ann 1, bo 2".
 fn team_at(reader: TestClient, path: Str, query: Str = "", first_after: Str = "") -> Text {
-  var found = List<Text>(), after = Text(first_after)
-  loop {
-    reply = reader.get("{path}?scope=team&{query}&after={after}")
-    page = json.try_decode<TeamPage>(reply.body) else panic("not a page: {reply.body}")
-    for item in page.items { found.push("{item.surveyor} {item.id}") }
-    after = page.next else return found.join(", ")
-  }
+  pages = pages_at<SeenId>(reader, "{path}?scope=team&{query}", first_after, point => {
+    owner = point.surveyor else panic("a team's point has no surveyor")
+    "{owner} {point.id}"
+  })
+
+  pages.flat_map(page => page).join(", ")
 }
 
 fn team_search(reader: TestClient, filter: Str) -> Text {
@@ -1596,22 +1606,12 @@ test "a team's search has the same fields and limits as one's own" {
 
 const point_lists: List<Text> = ["/points", "/tiles/0/0/0/points"]
 
-data IdItem is Json { surveyor: Text?, id: Int }
-data IdPage is Json { items: List<IdItem>, next: Text? }
-
-fn page_at(surveyor: TestClient, path: Str, after: Str) -> IdPage {
-  reply = surveyor.get("{path}&after={after}")
-  json.try_decode<IdPage>(reply.body) else panic("not a page: {reply.body}")
-}
+data SeenId is Json { surveyor: Text?, id: Int }
 
 // Returns the ids on every page, as in "2 3 | 1". A bar begins a new page.
 fn ids_at(surveyor: TestClient, path: Str, first_after: Str = "") -> Text {
-  var pages = List<Text>(), after = Text(first_after)
-  loop {
-    page = page_at(surveyor, path, after)
-    pages.push(page.items.map(item => "{item.id}").join(" "))
-    after = page.next else return pages.join(" | ")
-  }
+  pages = pages_at<SeenId>(surveyor, path, first_after, point => "{point.id}")
+  pages.map(page => page.join(" ")).join(" | ")
 }
 
 test "pages go by the bytes of projects, names and surveyors, whatever the database's order" {
@@ -1699,17 +1699,12 @@ test "a next that holds what no point could is refused" {
 // ## Listing tags
 
 data SeenTag is Json { name: Text, count: Int }
-data TagPage is Json { items: List<SeenTag>, next: Text? }
 
 // Returns the tags on every page, as in "bridge ×2, kerb ×1 | wall ×1". A bar begins a new page.
 fn tags_of(surveyor: TestClient, query: Str = "", first_after: Str = "") -> Text {
-  var pages = List<Text>(), after = Text(first_after)
-  loop {
-    reply = surveyor.get("/tags?{query}&after={after}")
-    page = json.try_decode<TagPage>(reply.body) else panic("not a page: {reply.body}")
-    pages.push(page.items.map(tag => "{tag.name} ×{tag.count}").join(", "))
-    after = page.next else return pages.join(" | ")
-  }
+  pages =
+    pages_at<SeenTag>(surveyor, "/tags?{query}", first_after, tag => "{tag.name} ×{tag.count}")
+  pages.map(page => page.join(", ")).join(" | ")
 }
 
 // Returns Ann, Bo and Cy. Nothing is shared yet.
@@ -1943,7 +1938,6 @@ fn Mark.sent(self) -> Sent {
 }
 
 data Listed is Json { id: Int, point: format.Flat<Sent> }
-data ListedPage is Json { items: List<Listed> }
 
 fn ModelPoint.listed(self) -> Listed {
   tags = [Word.upper, :lower, :accented].filter(word => @mark.tags.has(word))  // by their bytes
@@ -1953,7 +1947,7 @@ fn ModelPoint.listed(self) -> Listed {
 fn Spot.tile(self, zoom: Zoom) -> Text { "{zoom}/{@x >> (32 - zoom)}/{@y >> (32 - zoom)}" }
 
 fn expect_finds(surveyor: TestClient, path: Str, expected: [ModelPoint]) {
-  found = json.decode<ListedPage>(surveyor.get(path).body).items
+  found = json.decode<SeenPage<Listed>>(surveyor.get(path).body).items
   expect (path, found) == (path, expected.map(point => point.listed()))
 }
 
@@ -2294,8 +2288,8 @@ fn Walk.expected(self, pins: [Pin]) -> List<Pin> {
   found
 }
 
-fn Walk.items(self, pins: [Pin]) -> List<IdItem> {
-  pins.map(pin => IdItem {
+fn Walk.items(self, pins: [Pin]) -> List<SeenId> {
+  pins.map(pin => SeenId {
     surveyor: if @is_team { some(Text(pin.owner.spelling)) } else { none },
     id: pin.id,
   })
@@ -2306,7 +2300,7 @@ fn Walk.expect_pages(self, ann: TestClient, pins: [Pin], filter: Str = "", betwe
   path = "{@path()}&filter={filter.percent_encode()}"
   var left = @expected(pins), after = ""
   loop {
-    page = page_at(ann, path, after)
+    page = page_at<SeenId>(ann, path, after)
     expect (path, page.items) == (path, @items(left.first_items(@limit)))
     expect (left.size <= @limit) == (page.next is none)
     after = page.next else return
@@ -2365,7 +2359,7 @@ test "a next is refused by any search whose points are in another order" (
   with_server(() => {
     (clients, pins) = survey.save_all()
     for walk in walks {
-      next = page_at(clients[0], walk.path(), "").next else continue
+      next = page_at<SeenId>(clients[0], walk.path()).next else continue
       for other in walk.neighbors() {
         if clients[0].get("{other.path()}&after={next}").status() == 400 {
           expect other.path() != walk.path()
