@@ -1916,8 +1916,20 @@ table Word | spelling: Str {
   accented | "été"
 }
 
+// They join in this order, which isn't that of their names' bytes.
+table Mate | spelling: Str {
+  ann      | "ann"
+  bo       | "bo"
+  zoe      | "Zoe"
+}
+
+// Two of them are enough where nothing is shared.
+table Person | mate: Mate {
+  ann        | :ann
+  bo         | :bo
+}
+
 // There are few of each value, so that steps often meet.
-type Person = ann | bo
 type Day = Int where 1 <= it <= 3
 type SmallId = Int where 1 <= it <= 3
 type Words = List<Word> where it.size <= 3
@@ -1925,7 +1937,16 @@ data Mark { spot: Spot, project: Word, day: Day, tags: Words }
 type Action = add(Person, Mark) | delete(Person, SmallId) | restart
 type Actions = List<Action> where it.size <= 12
 
-data ModelPoint { owner: Person, id: Int, mark: Mark }
+// A point that's been saved.
+data ModelPoint { owner: Mate, id: Int, spot: Spot, sent: Sent }
+
+fn ModelPoint.is_in(self, project: Word) -> Bool { @sent.project == project.spelling }
+
+fn ModelPoint.has_tag(self, tag: Word) -> Bool { @sent.tags.has(tag.spelling) }
+
+fn Mark.saved(self, owner: Mate, id: Int) -> ModelPoint {
+  ModelPoint { owner, id, spot: @spot, sent: @sent() }
+}
 
 fn Mark.sent(self) -> Sent {
   Sent {
@@ -1939,9 +1960,12 @@ fn Mark.sent(self) -> Sent {
 
 data Listed is Json { id: Int, point: format.Flat<Sent> }
 
+const words_by_bytes: List<Word> = [:upper, :lower, :accented]
+
+// Returns what the server should send for a point that was saved from a Mark.
 fn ModelPoint.listed(self) -> Listed {
-  tags = [Word.upper, :lower, :accented].filter(word => @mark.tags.has(word))  // by their bytes
-  Listed { id: @id, point: format.Flat(Mark { ..@mark, tags }.sent()) }
+  tags = words_by_bytes.filter(word => @has_tag(word)).map(word => Text(word.spelling))
+  Listed { id: @id, point: format.Flat(Sent { ..@sent, tags }) }
 }
 
 fn Spot.tile(self, zoom: Zoom) -> Text { "{zoom}/{@x >> (32 - zoom)}/{@y >> (32 - zoom)}" }
@@ -1952,10 +1976,10 @@ fn expect_finds(surveyor: TestClient, path: Str, expected: [ModelPoint]) {
 }
 
 // Returns what `tags_of` should for these points, with one tag on each page.
-fn tally(marks: [Mark]) -> Text {
+fn tally(points: [ModelPoint]) -> Text {
   var pages = List<Text>()
-  for word in [Word.upper, :lower, :accented] {  // by their bytes
-    count = marks.count(mark => mark.tags.has(word))
+  for word in words_by_bytes {
+    count = points.count(point => point.has_tag(word))
     if count > 0 { pages.push("{word.spelling} ×{count}") }
   }
 
@@ -1964,21 +1988,21 @@ fn tally(marks: [Mark]) -> Text {
 
 fn expect_agreement(surveyor: TestClient, own: [ModelPoint], zoom: Zoom) {
   expect_finds(surveyor, "/points", own)
-  expect tags_of(surveyor, "limit=1") == tally(own.map(point => point.mark))
+  expect tags_of(surveyor, "limit=1") == tally(own)
   for spot in Spot.all {
-    inside = own.filter(point => point.mark.spot.tile(zoom) == spot.tile(zoom))
+    inside = own.filter(point => point.spot.tile(zoom) == spot.tile(zoom))
     expect_finds(surveyor, "/tiles/{spot.tile(zoom)}/points", inside)
   }
 
   for word in Word.all {
     quoted = json.quote(word.spelling).percent_encode()
-    in_project = own.filter(point => point.mark.project == word)
+    in_project = own.filter(point => point.is_in(word))
     expect_finds(surveyor, "/points?filter=project%3D{quoted}", in_project)
-    tagged = own.filter(point => point.mark.tags.has(word))
+    tagged = own.filter(point => point.has_tag(word))
     expect_finds(surveyor, "/points?filter=tags.name%3D{quoted}", tagged)
   }
 
-  later = own.filter(point => point.mark.day >= 2)
+  later = own.filter(point => point.sent.date >= "2027-02-02")
   expect_finds(surveyor, "/points?filter=date%3E%3D2027-02-02", later)
 }
 
@@ -1991,13 +2015,13 @@ test "the server agrees with a plain list of points" (actions: Actions, zoom: Zo
       match action {
         :add(owner, mark) => {
           saves[Int(owner)] += 1
-          point = ModelPoint { owner, id: saves[Int(owner)], mark }
+          point = mark.saved(owner.mate, saves[Int(owner)])
           expect json.decode<Listed>(post(surveyors[Int(owner)], mark.sent()).body)
             == point.listed()
           model.push(point)
         }
         :delete(owner, id) => {
-          at = model.find_where(point => point.owner == owner and point.id == id)
+          at = model.find_where(point => point.owner == owner.mate and point.id == id)
           status = surveyors[Int(owner)].delete("/points/{id}").status()
           expect status == if at is none { 404 } else { 204 }
           if at is some(found) { _ = model.remove(found) }
@@ -2011,23 +2035,19 @@ test "the server agrees with a plain list of points" (actions: Actions, zoom: Zo
 
     expect miscounted().is_empty()
     for owner in Person.all {
-      expect_agreement(surveyors[Int(owner)], model.filter(point => point.owner == owner), zoom)
+      expect_agreement(
+        surveyors[Int(owner)],
+        model.filter(point => point.owner == owner.mate),
+        zoom,
+      )
     }
   })
 }
 
 // ## A plain model of shares
 
-// They join in this order, which isn't that of their names' bytes.
-table Mate | spelling: Str {
-  ann      | "ann"
-  bo       | "bo"
-  zoe      | "Zoe"
-}
-
 data Grant { giver: Mate, reader: Mate, project: Word }
-data TeamMark { owner: Mate, id: Int, mark: Mark }
-data TeamModel { points: List<TeamMark> = [], grants: List<Grant> = [] }
+data TeamModel { points: List<ModelPoint> = [], grants: List<Grant> = [] }
 
 type TeamStep = give(Grant) | end(Mate, Grant) | end_given(Mate, SmallId) | delete(Mate, SmallId)
 type TeamSteps = List<TeamStep> where it.size <= 8
@@ -2056,23 +2076,22 @@ fn sort_query(keys: [SortKey]) -> Text {
 }
 
 // A point with no tags sorts as the largest.
-fn TeamMark.value(self, key: SortKey) -> (Int, Text) {
-  tags = @mark.tags.map(tag => Text(tag.spelling)).sorted()
+fn ModelPoint.value(self, key: SortKey) -> (Int, Text) {
+  tags = @sent.tags.sorted()
   match key.field {
     :surveyor => (0, @owner.spelling)
-    :id => (@id, "")
-    :project => (0, @mark.project.spelling)
-    :date => (@mark.day, "")
-    :latitude => (@mark.spot.latitude_e7, "")
-    :longitude => (@mark.spot.longitude_e7, "")
-    :name => (0, "")
+    :project => (0, @sent.project)
+    :name => (0, @sent.name)
+    :date => (0, @sent.date)
+    :latitude => (@sent.latitude_e7, "")
+    :longitude => (@sent.longitude_e7, "")
     :tags | :tagged_id if tags.is_empty() => (1, "")
-    :tagged_id => (0, @id.zero_pad(3))
+    :id | :tagged_id => (0, @id.zero_pad(3))
     :tags => (0, tags[if key.is_descending { tags.size - 1 } else { 0 }])
   }
 }
 
-fn TeamMark.is_before(self, other: TeamMark, keys: [SortKey]) -> Bool {
+fn ModelPoint.is_before(self, other: ModelPoint, keys: [SortKey]) -> Bool {
   for key in keys {
     (own, others) = (@value(key), other.value(key))
     if own != others { return (own < others) != key.is_descending }
@@ -2081,9 +2100,11 @@ fn TeamMark.is_before(self, other: TeamMark, keys: [SortKey]) -> Bool {
   (@owner.spelling, @id) < (other.owner.spelling, other.id)
 }
 
-fn TeamModel.may_read(self, reader: Mate, point: TeamMark) -> Bool {
+fn TeamModel.may_read(self, reader: Mate, point: ModelPoint) -> Bool {
   point.owner == reader
-    or @grants.has(Grant { giver: point.owner, reader, project: point.mark.project })
+    or @grants.any(
+      grant => grant.giver == point.owner and grant.reader == reader and point.is_in(grant.project)
+    )
 }
 
 fn TeamModel.end(edit self, caller: Mate, grant: Grant, clients: [TestClient]) {
@@ -2112,8 +2133,8 @@ fn TeamModel.step(edit self, step: TeamStep, clients: [TestClient]) {
   }
 }
 
-fn listing(marks: [TeamMark]) -> Text {
-  marks.map(point => "{point.owner.spelling} {point.id}").join(", ")
+fn listing(points: [ModelPoint]) -> Text {
+  points.map(point => "{point.owner.spelling} {point.id}").join(", ")
 }
 
 fn TeamModel.expect_agreement(self, reader: Mate, client: TestClient, keys: [SortKey], zoom: Zoom) {
@@ -2126,33 +2147,31 @@ fn TeamModel.expect_agreement(self, reader: Mate, client: TestClient, keys: [Sor
   for point in @points {
     reply = client.get("/points/{point.id}?surveyor={point.owner.name}")
     if @may_read(reader, point) {
-      expect json.decode<Listed>(reply.body)
-        == ModelPoint { owner: :ann, id: point.id, mark: point.mark }.listed()
+      expect json.decode<Listed>(reply.body) == point.listed()
     } else {
       expect reply.status() == 404
     }
   }
 
   var readable = @points.filter(point => @may_read(reader, point))
-  expect tags_of(client, "scope=team&limit=1") == tally(readable.map(point => point.mark))
-  expect tags_of(client, "limit=1")
-    == tally(@points.filter(point => point.owner == reader).map(point => point.mark))
+  expect tags_of(client, "scope=team&limit=1") == tally(readable)
+  expect tags_of(client, "limit=1") == tally(@points.filter(point => point.owner == reader))
 
   readable.sort_with((first, second) => first.is_before(second, keys))
   sort = sort_query(keys)
   expect team_at(client, "/points", "{sort}&limit=1") == listing(readable)
 
   for spot in Spot.all {
-    inside = readable.filter(point => point.mark.spot.tile(zoom) == spot.tile(zoom))
+    inside = readable.filter(point => point.spot.tile(zoom) == spot.tile(zoom))
     expect team_at(client, "/tiles/{spot.tile(zoom)}/points", "{sort}&limit=3") == listing(inside)
   }
 
   for word in Word.all {
     has_tag = "tags.name%3D{json.quote(word.spelling).percent_encode()}"
     expect team_at(client, "/points", "{sort}&filter={has_tag}")
-      == listing(readable.filter(point => point.mark.tags.has(word)))
+      == listing(readable.filter(point => point.has_tag(word)))
     expect team_at(client, "/tiles/0/0/0/points", "{sort}&filter=not+{has_tag}")
-      == listing(readable.filter(point => not point.mark.tags.has(word)))
+      == listing(readable.filter(point => not point.has_tag(word)))
   }
 }
 
@@ -2171,7 +2190,7 @@ test "the server agrees with plain lists of points and shares" (
       for owner in Mate.all {
         mark = marks[Int(owner)]
         _ = save(clients[Int(owner)], mark.sent())
-        model.points.push(TeamMark { owner, id: round + 1, mark })
+        model.points.push(mark.saved(owner, round + 1))
       }
     }
 
@@ -2210,9 +2229,6 @@ type Markers = List<Marker> where 3 <= it.size <= 5
 // Ann reads them. Zoe shares every project with her, and Bo only that of his first point.
 data Survey { ann: Markers, bo: Markers, zoe: Markers }
 
-// A point that Ann may read.
-data Pin { owner: Mate, id: Int, sent: Sent }
-
 fn Marker.sent(self) -> Sent {
   Sent {
     latitude_e7: @spot.latitude_e7,
@@ -2225,35 +2241,20 @@ fn Marker.sent(self) -> Sent {
 }
 
 // Returns each Mate's client, and the points that Ann may read.
-fn Survey.save_all(self) -> (List<TestClient>, List<Pin>) {
+fn Survey.save_all(self) -> (List<TestClient>, List<ModelPoint>) {
   clients = Mate.all.map(mate => join(mate.spelling))
-  var pins = List<Pin>()
+  var points = List<ModelPoint>()
   for owner in Mate.all {
     (client, markers) = (clients[Int(owner)], [@ann, @bo, @zoe][Int(owner)])
     for marker in markers {
       id = save(client, marker.sent())
       if owner is :bo and marker.project != markers[0].project { continue }
       if owner is not :ann { _ = share(client, marker.project.spelling, "ann") }
-      pins.push(Pin { owner, id, sent: marker.sent() })
+      points.push(ModelPoint { owner, id, spot: marker.spot, sent: marker.sent() })
     }
   }
 
-  (clients, pins)
-}
-
-fn Pin.value(self, key: SortKey) -> (Int, Text) {
-  tags = @sent.tags.sorted()
-  match key.field {
-    :surveyor => (0, @owner.spelling)
-    :project => (0, @sent.project)
-    :name => (0, @sent.name)
-    :date => (0, @sent.date)
-    :latitude => (@sent.latitude_e7, "")
-    :longitude => (@sent.longitude_e7, "")
-    :tags | :tagged_id if tags.is_empty() => (1, "")
-    :id | :tagged_id => (0, @id.zero_pad(3))
-    :tags => (0, tags[if key.is_descending { tags.size - 1 } else { 0 }])
-  }
+  (clients, points)
 }
 
 type WalkKeys = List<SortKey> where it.size <= 5
@@ -2269,9 +2270,9 @@ fn Walk.path(self) -> Text {
 }
 
 // Returns the points that the pages should have, in order.
-fn Walk.expected(self, pins: [Pin]) -> List<Pin> {
-  var found = pins.filter(pin => @is_team or pin.owner is :ann)
-  found.sort_by(pin => (Text(pin.owner.spelling), pin.id))
+fn Walk.expected(self, points: [ModelPoint]) -> List<ModelPoint> {
+  var found = points.filter(point => @is_team or point.owner is :ann)
+  found.sort_by(point => (Text(point.owner.spelling), point.id))
   if not @is_team and (@sort().last()?.is_descending else false) { found.reverse() }
 
   // Each sort is stable, so the first key has the last word.
@@ -2288,17 +2289,23 @@ fn Walk.expected(self, pins: [Pin]) -> List<Pin> {
   found
 }
 
-fn Walk.items(self, pins: [Pin]) -> List<SeenId> {
-  pins.map(pin => SeenId {
-    surveyor: if @is_team { some(Text(pin.owner.spelling)) } else { none },
-    id: pin.id,
+fn Walk.items(self, points: [ModelPoint]) -> List<SeenId> {
+  points.map(point => SeenId {
+    surveyor: if @is_team { some(Text(point.owner.spelling)) } else { none },
+    id: point.id,
   })
 }
 
 // Follows `next` to the end, and checks each page. `between` is given each one's last point.
-fn Walk.expect_pages(self, ann: TestClient, pins: [Pin], filter: Str = "", between: fn(Pin)) {
+fn Walk.expect_pages(
+  self,
+  ann: TestClient,
+  points: [ModelPoint],
+  filter: Str = "",
+  between: fn(ModelPoint),
+) {
   path = "{@path()}&filter={filter.percent_encode()}"
-  var left = @expected(pins), after = ""
+  var left = @expected(points), after = ""
   loop {
     page = page_at<SeenId>(ann, path, after)
     expect (path, page.items) == (path, @items(left.first_items(@limit)))
@@ -2316,9 +2323,9 @@ test "following next gives each point once and in order, on either kind of datab
 ) {
   set_time_limit(5m)
   with_server_in(order, () => {
-    (clients, pins) = survey.save_all()
+    (clients, points) = survey.save_all()
     for walk in walks {
-      walk.expect_pages(clients[0], pins, _ => {})
+      walk.expect_pages(clients[0], points, _ => {})
     }
   })
 }
@@ -2329,8 +2336,8 @@ test "any next goes on with what's left once its point is deleted" (survey: Surv
   by_text = [SortField.project, :name, :tags].map(field => SortKey { field, is_descending: false })
   walk = Walk { ..drawn, keys: drawn.keys.first_items(2) + by_text }
   with_server(() => {
-    (clients, pins) = survey.save_all()
-    walk.expect_pages(clients[0], pins, last => {
+    (clients, points) = survey.save_all()
+    walk.expect_pages(clients[0], points, last => {
       expect clients[Int(last.owner)].delete("/points/{last.id}").status() == 204
     })
   })
@@ -2357,15 +2364,15 @@ test "a next is refused by any search whose points are in another order" (
 ) {
   set_time_limit(5m)
   with_server(() => {
-    (clients, pins) = survey.save_all()
+    (clients, points) = survey.save_all()
     for walk in walks {
       next = page_at<SeenId>(clients[0], walk.path()).next else continue
       for other in walk.neighbors() {
         if clients[0].get("{other.path()}&after={next}").status() == 400 {
           expect other.path() != walk.path()
         } else {
-          expect (other.path(), other.items(other.expected(pins)))
-            == (other.path(), walk.items(walk.expected(pins)))
+          expect (other.path(), other.items(other.expected(points)))
+            == (other.path(), walk.items(walk.expected(points)))
         }
       }
     }
@@ -2459,12 +2466,12 @@ fn combine<T>(parts: [Negatable<T>], joiner: Joiner, to_clause: fn(T) -> Clause)
   }
 }
 
-fn to_clause(question: Question, pins: [Pin]) -> Clause {
+fn to_clause(question: Question, points: [ModelPoint]) -> Clause {
   combine(question, :any, conditions => {
     combine(conditions, :all, choice => {
       combine(choice, :any, term => Clause {
         text: term.text(),
-        passes: pins.map(pin => term.passes(pin.sent)),
+        passes: points.map(point => term.passes(point.sent)),
       })
     })
   })
@@ -2476,12 +2483,12 @@ test "a search for words finds the same points as a plain list, however they're 
 ) {
   set_time_limit(5m)
   with_server(() => {
-    (clients, pins) = survey.save_all()
+    (clients, points) = survey.save_all()
     for (walk, question) in searches {
-      clause = to_clause(question, pins)
-      var found = List<Pin>()
-      for at, pin in pins {
-        if clause.passes[at] { found.push(pin) }
+      clause = to_clause(question, points)
+      var found = List<ModelPoint>()
+      for at, point in points {
+        if clause.passes[at] { found.push(point) }
       }
 
       walk.expect_pages(clients[0], found, clause.text, _ => {})
