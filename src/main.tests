@@ -1,9 +1,7 @@
 // These tests run the real server beside an empty database, on a simulated network and clock.
 import codec
-import error
 import format
 import json { Json }
-import keys { FakeKeys }
 import sql
 import tasks
 import server/access_test { Customer }
@@ -16,12 +14,22 @@ import server/scenarios {
 import server/test_db
 import server/two_worlds
 import ./projection
+import ./scenes/helpers/lists {
+  SeenId, SeenPage, ids_at, names_at, page_at, point_lists, search_for, shares_of, tags_of, team_at,
+  team_search,
+}
+import ./scenes/helpers/requests {
+  Sent, credentials, end_share, join, log_in, outcome, post, refusal_of, save, share, under,
+}
+import ./scenes/helpers/samples {
+  day, medway, place_a, place_f, point_of_size, site_tile, thames, with_a_site, with_a_survey,
+}
+import ./scenes/helpers/stored {
+  counted_points, miscounted, refused_by, rows_as_text, run_sql, share_many, stored_points,
+}
 import ./tiles { Zoom }
 
-with scenarios
-
-// The test database accepts any client, so its password is empty.
-with Keys, KeyChecks = FakeKeys.with_keys([("DATABASE_URL", "".bytes)])
+with main
 
 // The test database orders text by its bytes. This has it go by English, as many real ones do.
 const order_as_english: Sql = """
@@ -45,18 +53,6 @@ fn with_server_in(order: TextOrder, scene: fn()) {
 fn with_server(scene: fn()) { with_server_in(:english, scene) }
 
 // ## Accounts
-
-fn credentials(name: Str) -> Text {
-  json.object().put("name", name).put("password", "{name}'s long password").finish()
-}
-
-fn join(name: Str) -> TestClient {
-  as_user(name).with_login(anonymous().post("/join", credentials(name)))
-}
-
-fn log_in(name: Str) -> TestClient {
-  as_user(name).with_login(anonymous().post("/login", credentials(name)))
-}
 
 test "a surveyor joins under a name that's free" {
   with_server(() => {
@@ -210,22 +206,6 @@ test "the server doesn't start with a join code of under 16 characters" {
 
 // ## Points
 
-// The body of a POST /points. Its types are loose, so that tests can send what's out of range.
-data Sent is Json {
-  latitude_e7: Int = 515_007_292,
-  longitude_e7: Int = -1_246_254,
-  project: Text = "Thames",
-  date: Text = "2027-02-01",
-  name: Text = "",
-  tags: List<Text> = [],
-}
-
-fn post(surveyor: TestClient, point: Sent) -> Reply { surveyor.post("/points", json.encode(point)) }
-
-fn save(surveyor: TestClient, point: Sent = Sent {}) -> Int { post(surveyor, point).int_at("id") }
-
-fn stored_points() -> Int { test_db.rows("select id from point").size }
-
 test "a point comes back as it was sent, even after a restart, until it's deleted" {
   with_server(() => {
     ann = join("ann")
@@ -315,20 +295,6 @@ test "each surveyor's ids count up from 1, and aren't used again" {
 }
 
 // ## Retries
-
-const day = 24h
-const thames = Sent { date: "2027-01-08", tags: ["bridge", "arch"] }
-const medway = Sent { ..thames, project: "Medway" }
-
-fn under(key: Str, surveyor: TestClient) -> TestClient {
-  surveyor.with_header("idempotency-key", key)
-}
-
-// As in "201 id 1" or "409 key_reused".
-fn outcome(reply: Reply) -> Text {
-  if reply.status() == 201 { return "201 id {reply.int_at("id")}" }
-  "{reply.status()} {reply.text_at("code")}"
-}
 
 test "a retry doesn't save a point twice, even if a reply is lost" {
   with_server(() => {
@@ -514,17 +480,6 @@ fn all_rows() -> Text {
     .join("\n")
 }
 
-// A pin takes four bytes, which is the most that a character can.
-fn padded(text: Str, size: Size) -> Text { text + "📍".repeat(size - text.size) }
-
-fn point_of_size(text_size: Size, tag_size: Size, tag_count: Size) -> Sent {
-  Sent {
-    project: padded("Thames", text_size),
-    name: padded("Pier", text_size),
-    tags: List.filled_by(tag_count, n => padded("arch {n}", tag_size)),
-  }
-}
-
 fn save_and_delete(surveyor: TestClient, point: Sent, key: Str) {
   id = save(under("s{key}", surveyor), point)
   expect under("d{key}", surveyor).delete("/points/{id}").status() == 204
@@ -607,17 +562,6 @@ test "a delete's key is cleared away by later deletes, once its day is over" {
 
 // ## The stored pixel
 
-// Sends a statement straight to the database, as another program or a later route might.
-fn run_sql(statement: sql.Statement) {
-  with db.Pool = db.new_pool(), db.Db = test_db.of_scene() { _ = db.execute(statement) }
-}
-
-// Returns the name of the constraint that refuses the statement, or none if it's accepted.
-fn refused_by(statement: sql.Statement) -> Text? {
-  run_sql(statement) catch error.Error { cause: :constraint(name), .. } { return name }
-  none
-}
-
 test "the database refuses a pixel that isn't the one for the coordinates" {
   (column, row) = ("point_column_fits_longitude", "point_row_fits_latitude")
   with_server(() => {
@@ -664,8 +608,6 @@ test "the database accepts the projection's pixels from pole to pole" {
 
 // ## The quota
 
-fn counted_points() -> Text? { test_db.rows("select sum(point_count) from usage")[0][0] }
-
 test "saves at the same moment can't pass the quota, and a delete makes room" {
   with_server(() => {
     ann = join("ann")
@@ -682,18 +624,6 @@ test "saves at the same moment can't pass the quota, and a delete makes room" {
     expect post(ann, Sent {}).status() == 201
     expect post(ann, Sent {}).status() == 409
   })
-}
-
-fn rows_as_text(query: Sql) -> List<Text> {
-  test_db.rows(query).map(row => row.map(value => value else "null").join(" "))
-}
-
-// Lists the surveyors whose count isn't the number of points that they have.
-fn miscounted() -> List<Text> {
-  rows_as_text("""
-    select name from st_member left join usage on surveyor_id = id
-    where coalesce(point_count, 0) <> (select count(*) from point where surveyor_id = st_member.id)
-    """)
 }
 
 fn copy_every_point() -> sql.Statement {
@@ -762,54 +692,6 @@ test "a point, its tags and its count are saved together, whatever fails" {
 }
 
 // ## Searching
-
-data SeenPage<T> { items: List<T>, next: Text? }
-
-SeenPage<T: Json> is Json
-
-// `path` has to have a `?`.
-fn page_at<T: Json + Owned>(surveyor: TestClient, path: Str, after: Str = "") -> SeenPage<T> {
-  reply = surveyor.get("{path}&after={after}")
-  json.try_decode<SeenPage<T>>(reply.body) else panic("not a page: {reply.body}")
-}
-
-// Follows `next` to the end, and returns each page's items as `show` writes them.
-fn pages_at<T: Json + Owned>(
-  surveyor: TestClient,
-  path: Str,
-  first_after: Str = "",
-  show: fn(T) -> Text,
-) -> List<List<Text>> {
-  var pages = List<List<Text>>(), after = Text(first_after)
-  loop {
-    page = page_at<T>(surveyor, path, after)
-    pages.push(page.items.map(item => show(item)))
-    after = page.next else return pages
-  }
-}
-
-// Returns the names of the points on every page, in order, as in "a b c".
-fn names_at(surveyor: TestClient, path: Str) -> Text {
-  pages_at<Sent>(surveyor, path, point => point.name).flat_map(page => page).join(" ")
-}
-
-fn search_for(surveyor: TestClient, filter: Str) -> Text {
-  names_at(surveyor, "/points?filter={filter.percent_encode()}")
-}
-
-fn with_a_survey(name: Str) -> TestClient {
-  surveyor = join(name)
-  for point in [
-    Sent { name: "a", project: "Thames", date: "2027-01-31", tags: ["bridge", "stone"] },
-    Sent { name: "b", project: "Thames", date: "2027-02-01", tags: ["wall", "stone"] },
-    Sent { name: "c", project: "Severn", date: "2027-02-01", tags: ["bridge"] },
-    Sent { name: "d", project: "O'Neill 100%", date: "2026-12-25" },
-  ] {
-    _ = save(surveyor, point)
-  }
-
-  surveyor
-}
 
 test "a search finds the surveyor's own points by project, date or tag" {
   with_server(() => {
@@ -916,9 +798,6 @@ test "a search that makes no sense is refused" {
 }
 
 // ## Query parameters
-
-// As in "400 zom".
-fn refusal_of(reply: Reply) -> Text { "{reply.status()} {reply.text_at("field")}" }
 
 test "a parameter that a route doesn't take is refused, and not ignored" {
   with_server(() => {
@@ -1158,26 +1037,6 @@ test "a tile that isn't on the map isn't found" {
 
 // ## Shares
 
-fn share(giver: TestClient, project: Str, reader: Str) -> Reply {
-  giver.post("/shares", json.object().put("project", project).put("with", reader).finish())
-}
-
-data SeenShare { giver: Text, project: Text, reader: Text }
-
-SeenShare is Json {
-  giver as "from"
-  reader as "with"
-}
-
-// Returns the shares on every page, each as in "ann Thames bo".
-fn shares_of(surveyor: TestClient, limit: Int = 2) -> List<Text> {
-  pages_at<SeenShare>(
-    surveyor,
-    "/shares?limit={limit}",
-    item => "{item.giver} {item.project} {item.reader}",
-  ).flat_map(page => page)
-}
-
 test "a share is made once, and is listed for just its two surveyors" {
   with_server(() => {
     (ann, bo, cy) = (join("ann"), join("bo"), join("cy"))
@@ -1249,10 +1108,6 @@ test "a share needs another surveyor, and a project that a point could have" {
   })
 }
 
-fn end_share(surveyor: TestClient, giver: Str, project: Str, reader: Str) -> Reply {
-  surveyor.delete("/shares?from={giver}&with={reader}&project={project.percent_encode()}")
-}
-
 test "either of a share's surveyors may end it, and that ends no other" {
   with_server(() => {
     (ann, bo, _) = (join("ann"), join("bo"), join("cy"))
@@ -1296,15 +1151,6 @@ test "ending someone else's share gets the same 404 as ending one that isn't the
   })
 }
 
-// Gives the shares "p1" to "p{count}", without a request for each.
-fn share_many(giver: Str, reader: Str, count: Int) {
-  run_sql("""
-    insert into share (giver_id, reader_id, project)
-    select giver.id, reader.id, 'p' || n from st_member giver, st_member reader, generate_series(1, {count}) n
-    where giver.name = {giver} and reader.name = {reader}
-    """)
-}
-
 test "a surveyor may give 1,000 shares, and be given more" {
   with_server(() => {
     (ann, bo, _) = (join("ann"), join("bo"), join("cy"))
@@ -1336,21 +1182,6 @@ test "shares at the same moment can't pass the limit" {
 }
 
 // ## Reading shared points
-
-const place_a = Sent { latitude_e7: 515_007_292, longitude_e7: -1_246_254, date: "2027-01-08" }
-const place_b = Sent { ..place_a, latitude_e7: 515_008_000, longitude_e7: -1_245_000 }
-const place_f = Sent { ..place_a, latitude_e7: 515_055_000, longitude_e7: -754_000 }
-
-// Returns Ann, Bo and Cy. Nothing is shared yet.
-fn with_a_site() -> (TestClient, TestClient, TestClient) {
-  (ann, bo, cy) = (join("ann"), join("bo"), join("cy"))
-  _ = save(ann, Sent { ..place_a, tags: ["bridge"] })
-  _ = save(ann, Sent { ..place_a, project: "Medway", tags: ["secret"] })
-  _ = save(ann, Sent { ..place_b, project: "thames" })
-  _ = save(bo, Sent { ..place_b, tags: ["kerb"] })
-  _ = save(bo, place_f)
-  (ann, bo, cy)
-}
 
 // Takes a point's JSON as its owner is sent it.
 fn with_surveyor(name: Str, point: Str) -> Text { `{"surveyor":` + "\"{name}\",{point[1..]}" }
@@ -1405,22 +1236,6 @@ test "a share doesn't let its reader delete, and a delete that names a surveyor 
 }
 
 // ## Searching a team's points
-
-const site_tile = "/tiles/18/130981/87177/points"
-
-// Returns the points on every page, in order, as in "ann 1, bo 2".
-fn team_at(reader: TestClient, path: Str, query: Str = "", first_after: Str = "") -> Text {
-  pages = pages_at<SeenId>(reader, "{path}?scope=team&{query}", first_after, point => {
-    owner = point.surveyor else panic("a team's point has no surveyor")
-    "{owner} {point.id}"
-  })
-
-  pages.flat_map(page => page).join(", ")
-}
-
-fn team_search(reader: TestClient, filter: Str) -> Text {
-  team_at(reader, "/points", "filter={filter.percent_encode()}")
-}
 
 test "a team's tile has the shared points too, as their owners see them" {
   with_server(() => {
@@ -1604,16 +1419,6 @@ test "a team's search has the same fields and limits as one's own" {
 
 // ## Paging
 
-const point_lists: List<Text> = ["/points", "/tiles/0/0/0/points"]
-
-data SeenId is Json { surveyor: Text?, id: Int }
-
-// Returns the ids on every page, as in "2 3 | 1". A bar begins a new page.
-fn ids_at(surveyor: TestClient, path: Str, first_after: Str = "") -> Text {
-  pages = pages_at<SeenId>(surveyor, path, first_after, point => "{point.id}")
-  pages.map(page => page.join(" ")).join(" | ")
-}
-
 test "pages go by the bytes of projects, names and surveyors, whatever the database's order" {
   with_server_in(each(TextOrder.all), () => {
     (ann, zoe, bo) = (join("ann"), join("Zoe"), join("bo"))
@@ -1697,15 +1502,6 @@ test "a next that holds what no point could is refused" {
 }
 
 // ## Listing tags
-
-data SeenTag is Json { name: Text, count: Int }
-
-// Returns the tags on every page, as in "bridge ×2, kerb ×1 | wall ×1". A bar begins a new page.
-fn tags_of(surveyor: TestClient, query: Str = "", first_after: Str = "") -> Text {
-  pages =
-    pages_at<SeenTag>(surveyor, "/tags?{query}", first_after, tag => "{tag.name} ×{tag.count}")
-  pages.map(page => page.join(", ")).join(" | ")
-}
 
 // Returns Ann, Bo and Cy. Nothing is shared yet.
 fn with_tags() -> (TestClient, TestClient, TestClient) {
