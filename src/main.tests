@@ -8,8 +8,7 @@ import server/access_test { Customer }
 import server/db { Schema }
 import server/request_search
 import server/scenarios {
-  Reply, TestClient, anonymous, as_user, becomes_true, checkpoint, kill, move_clock, run_command,
-  send_sigterm, served_routes, start, wait,
+  TestClient, anonymous, as_user, kill, move_clock, served_routes, start, wait,
 }
 import server/test_db
 import server/two_worlds
@@ -50,249 +49,7 @@ fn with_server_in(order: TextOrder, scene: fn()) {
 
 // The scenes expect text in the order of its bytes, so they fail if a reply leaves that to
 // Postgres.
-fn with_server(scene: fn()) { with_server_in(:english, scene) }
-
-// ## Accounts
-
-test "a surveyor joins under a name that's free" {
-  with_server(() => {
-    joined = anonymous().post("/join", credentials("ann"))
-    expect joined.status() == 200 and not joined.text_at("token").is_empty()
-    expect anonymous().post("/join", credentials("Ann")).status() == 409
-    expect anonymous().post("/join", `{"name":"bo","password":"short"}`).status() == 400
-  })
-}
-
-test "signing in needs the password, and signing out ends just that session" {
-  with_server(() => {
-    (phone, laptop) = (join("ann"), log_in("ann"))
-    expect anonymous().post("/login", `{"name":"ann","password":"a wrong guess"}`).status() == 401
-    expect phone.post("/logout", "").status() == 204
-    expect phone.post("/logout", "").status() == 401
-    expect laptop.post("/logout", "").status() == 204
-  })
-}
-
-// ## The join code
-
-const join_code = "thames-survey-2027"
-
-// `code` is JSON, so that it needn't be a string.
-fn join_with(name: Str, code: Str) -> Reply {
-  anonymous().post("/join", credentials(name).replace("\{", `{"join_code":` + code + ","))
-}
-
-test "once a join code is set, joining needs it, and those who have joined go on as before" {
-  with_server(() => {
-    ann = join("ann")
-    _ = save(ann)
-    since = checkpoint()
-    start(["JOIN_CODE={join_code}"])
-
-    refusal = anonymous().post("/join", credentials("cy"))
-    expect outcome(refusal) == "403 wrong_join_code"
-    for reply in [
-      join_with("cy", `""`),
-      join_with("cy", `"Thames-survey-2027"`),
-      anonymous().post("/join", credentials("ann")),
-    ] {
-      expect reply.status() == 403 and reply.body == refusal.body
-    }
-
-    expect anonymous().post("/login", credentials("cy")).status() == 401
-
-    joined = join_with("cy", json.quote(join_code))
-    expect joined.status() == 200 and not joined.contains(join_code)
-    expect as_user("cy").with_login(joined).get("/points").status() == 200
-    expect join_with("ann", json.quote(join_code)).status() == 409
-    form = "name=di&password=a+long+password&join_code={join_code}"
-    expect anonymous().post("/join", form, :form).status() == 200
-
-    start(["JOIN_CODE=medway-survey-2028"])
-    expect join_with("ed", json.quote(join_code)).status() == 403
-    for surveyor in [ann, log_in("ann")] { expect surveyor.get("/points/1").status() == 200 }
-
-    expect log_in("cy").get("/points").status() == 200
-    expect since.places_reached("survey-202").is_empty()
-  })
-}
-
-type CodeIndex = Int where 0 <= it < 18
-
-type WrongCode =
-  | other(Text)
-  | cut_short(CodeIndex)
-  | changed(CodeIndex, Char)
-  | added(CodeIndex, Char)
-  | followed_by(Char)
-  | not_text(NotText)
-
-table NotText | json: Str {
-  null        | "null"
-  yes         | "true"
-  number      | "2027"
-  in_list     | `["thames-survey-2027"]`
-  in_object   | `{"join_code":"thames-survey-2027"}`
-}
-
-fn WrongCode.json(self) -> Text {
-  match self {
-    :other(text) => json.quote(text)
-    :cut_short(size) => json.quote(join_code[..size])
-    :changed(at, char) => json.quote("{join_code[..at]}{char}{join_code[at + 1..]}")
-    :added(at, char) => json.quote("{join_code[..at]}{char}{join_code[at..]}")
-    :followed_by(char) => json.quote("{join_code}{char}")
-    :not_text(value) => value.json
-  }
-}
-
-fn expect_no_way_in(codes: [WrongCode]) {
-  with_server(() => {
-    _ = join("ann")
-    start(["JOIN_CODE={join_code}"])
-    refusal = anonymous().post("/join", "\{}")
-    expect outcome(refusal) == "403 wrong_join_code"
-
-    for code in codes.map(code => code.json()).filter(code => code != json.quote(join_code)) {
-      for name in ["ann", "cy", ""] {
-        reply = join_with(name, code)
-        expect reply.status() == 403 and reply.body == refusal.body
-      }
-    }
-
-    for (method, path) in served_routes() { _ = anonymous().call(method, path, credentials("cy")) }
-
-    expect rows_as_text("select name from st_member") == ["ann"]
-  })
-}
-
-test "no route makes an account without the exact join code" (codes: List<WrongCode>) {
-  set_time_limit(5m)
-  expect_no_way_in(codes)
-}
-
-test "a join code isn't trimmed, cut at a NUL or taken from inside another value" {
-  expect_no_way_in(
-    [
-      WrongCode.followed_by(' '),
-      :followed_by('\n'),
-      :followed_by('\0'),
-      :added(0, ' '),
-      :cut_short(17),
-    ] + NotText.all.map(value => WrongCode.not_text(value))
-  )
-}
-
-test "without a join code, the field is ignored" {
-  with_server(() => {
-    expect join_with("ann", `"anything"`).status() == 200 and join_with("bo", "7").status() == 200
-  })
-}
-
-test "the server doesn't start with a join code of under 16 characters" {
-  with_server(() => {
-    send_sigterm()
-    for code in ["", "fifteen-letters", "é".repeat(15)] {
-      ended = run_command("JOIN_CODE='{code}'")
-      said = ended.stdout + ended.stderr
-      expect ended.exit_code == 2 and said.contains("JOIN_CODE") and said.contains("16 characters")
-      expect code.is_empty() or not said.contains(code)
-    }
-
-    start(["JOIN_CODE=sixteen-letters!"])
-    expect join_with("ann", `"sixteen-letters!"`).status() == 200
-  })
-}
-
-// ## Points
-
-test "a point comes back as it was sent, even after a restart, until it's deleted" {
-  with_server(() => {
-    ann = join("ann")
-    sent = Sent { name: `Pier "7" — 東`, tags: ["Pier", "a,b", "tidal"] }
-    id = save(ann, sent)
-    kill()
-    start([])
-    expect json.decode<Sent>(ann.get("/points/{id}").body) == sent
-    expect ann.delete("/points/{id}").status() == 204
-    expect ann.get("/points/{id}").status() == 404 and ann.delete("/points/{id}").status() == 404
-  })
-}
-
-test "the ends of each range are saved" {
-  with_server(() => {
-    ann = join("ann")
-    longest = "é".repeat(200)
-    for sent in [
-      Sent { latitude_e7: 900_000_000, longitude_e7: 1_800_000_000, date: "9999-12-31" },
-      Sent { latitude_e7: -900_000_000, longitude_e7: -1_800_000_000, date: "0001-01-01" },
-      Sent { project: longest, name: longest, tags: List.filled_by(50, n => "é".repeat(51 + n)) },
-    ] {
-      expect json.decode<Sent>(ann.get("/points/{save(ann, sent)}").body) == sent
-    }
-  })
-}
-
-test "a point that's out of range or incomplete is refused" {
-  with_server(() => {
-    ann = join("ann")
-    for sent in [
-      Sent { latitude_e7: 900_000_001 },
-      Sent { latitude_e7: -900_000_001 },
-      Sent { longitude_e7: 1_800_000_001 },
-      Sent { longitude_e7: -1_800_000_001 },
-      Sent { project: "" },
-      Sent { project: "a".repeat(201) },
-      Sent { name: "a".repeat(201) },
-      Sent { name: "a\0b" },
-      Sent { tags: [""] },
-      Sent { tags: ["a".repeat(101)] },
-      Sent { tags: ["a\0b"] },
-      Sent { tags: List.filled_by(51, n => "{n}") },
-      Sent { date: "2027-02-29" },
-      Sent { date: "0000-01-01" },
-    ] {
-      expect post(ann, sent).status() == 400
-    }
-
-    in_degrees = json.encode(Sent {}).replace("515007292", "51.5007292")
-    expect ann.post("/points", in_degrees).status() == 400
-    expect ann.post("/points", `{"project":"Thames","date":"2027-02-01"}`).status() == 400
-    expect stored_points() == 0
-  })
-}
-
-test "a point's tags are sorted, have no repeats, and are deleted with it" {
-  with_server(() => {
-    ann = join("ann")
-    saved = post(ann, Sent { tags: ["wall", "été", "bridge", "Weir", "wall"] })
-    path = "/points/{saved.int_at("id")}"
-    expect saved.json_at("tags") == `["Weir","bridge","wall","été"]`
-    expect ann.get(path).body == saved.body
-    _ = ann.delete(path)
-    expect test_db.rows("select name from tag").is_empty()
-  })
-}
-
-test "only its surveyor can see or delete a point" {
-  with_server(() => {
-    (ann, bo) = (join("ann"), join("bo"))
-    path = "/points/{save(ann)}"
-    expect bo.get(path).status() == 404 and bo.delete(path).status() == 404
-    expect anonymous().get(path).status() == 401 and post(anonymous(), Sent {}).status() == 401
-    expect log_in("ann").get(path).status() == 200
-  })
-}
-
-test "each surveyor's ids count up from 1, and aren't used again" {
-  with_server(() => {
-    (ann, bo) = (join("ann"), join("bo"))
-    ids = tasks.map_index(6, n => (n % 2, save(if n % 2 == 0 { ann } else { bo })))
-    expect ids.sorted() == [(0, 1), (0, 2), (0, 3), (1, 1), (1, 2), (1, 3)]
-    expect ann.delete("/points/3").status() == 204 and bo.get("/points/3").status() == 200
-    expect save(ann) == 4
-  })
-}
+pub fn with_server(scene: fn()) { with_server_in(:english, scene) }
 
 // ## Retries
 
@@ -603,91 +360,6 @@ test "the database accepts the projection's pixels from pole to pole" {
         unnest({latitudes}::bigint[], {columns}::bigint[], {rows}::bigint[]) sweep (latitude, x, y)
       """)
     expect stored_points() == latitudes.size
-  })
-}
-
-// ## The quota
-
-test "saves at the same moment can't pass the quota, and a delete makes room" {
-  with_server(() => {
-    ann = join("ann")
-    first = save(ann)
-    run_sql("update usage set point_count = 999998")
-
-    replies = tasks.map_index(5, _ => post(ann, Sent {}))
-    expect replies.map(reply => reply.status()).sorted() == [201, 201, 409, 409, 409]
-    expect post(ann, Sent {}).contains("too_many_points") and stored_points() == 3
-    expect post(join("bo"), Sent {}).status() == 201
-
-    deletes = tasks.map_index(3, _ => ann.delete("/points/{first}").status())
-    expect deletes.sorted() == [204, 404, 404]
-    expect post(ann, Sent {}).status() == 201
-    expect post(ann, Sent {}).status() == 409
-  })
-}
-
-fn copy_every_point() -> sql.Statement {
-  """
-    insert into point (surveyor_id, id, latitude_e7, longitude_e7, world_x, world_y, project, date, name)
-    select surveyor_id, id + 10, latitude_e7, longitude_e7, world_x, world_y, project, date, name
-    from point
-    """
-}
-
-test "the count follows the points, whatever statement changes them" {
-  with_server(() => {
-    (ann, bo, _) = (join("ann"), join("bo"), join("cy"))
-    for surveyor in [ann, ann, bo] { _ = save(surveyor) }
-
-    run_sql(copy_every_point())
-    expect miscounted().is_empty() and counted_points() == "6"
-    expect save(ann) == 13
-
-    run_sql(
-      "update point set surveyor_id = (select id from st_member where name = 'cy') where id = 2"
-    )
-    expect miscounted().is_empty() and counted_points() == "7"
-    run_sql("delete from point where id = 1")
-    expect miscounted().is_empty() and counted_points() == "5"
-    run_sql("delete from st_member where name = 'bo'")
-    expect miscounted().is_empty() and counted_points() == "4"
-    run_sql("truncate point cascade")
-    expect miscounted().is_empty() and counted_points() == "0"
-  })
-}
-
-test "the database refuses a point that's over the quota" {
-  with_server(() => {
-    _ = save(join("ann"))
-    run_sql("update usage set point_count = 1000000")
-    expect refused_by(copy_every_point()) == "usage_within_quota"
-  })
-}
-
-test "the count is right after saves and deletes at the same moment" {
-  with_server(() => {
-    surveyors = [join("ann"), join("bo")]
-    for n in 0..4 { _ = save(surveyors[n % 2]) }
-
-    statuses = simulate(only: [], () => tasks.map_index(8, n => {
-      surveyor = surveyors[n % 2]
-      if n < 4 { post(surveyor, Sent {}).status() } else { surveyor.delete("/points/1").status() }
-    }))
-
-    expect statuses.sorted() == [201, 201, 201, 201, 204, 204, 404, 404]
-    expect miscounted().is_empty() and counted_points() == "6"
-  })
-}
-
-test "a point, its tags and its count are saved together, whatever fails" {
-  set_time_limit(5m)
-  with_server(() => {
-    ann = join("ann").with_header("idempotency-key", "k")
-    sent = Sent { tags: ["bridge", "wall"] }
-    _ = simulate(() => post(ann, sent))
-    expect becomes_true(5m, () => post(ann, sent).end is :status(201))
-    expect stored_points() == 1 and counted_points() == "1"
-    expect test_db.rows("select name from tag").size == 2
   })
 }
 
