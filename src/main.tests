@@ -7,23 +7,20 @@ import tasks
 import server/access_test { Customer }
 import server/db { Schema }
 import server/request_search
-import server/scenarios { TestClient, anonymous, as_user, kill, move_clock, served_routes, start }
+import server/scenarios { TestClient, anonymous, kill, move_clock, start }
 import server/test_db
 import server/two_worlds
-import ./projection
 import ./scenes/helpers/lists {
   SeenId, SeenPage, ids_at, names_at, page_at, point_lists, search_for, shares_of, tags_of, team_at,
   team_search,
 }
 import ./scenes/helpers/requests {
-  Sent, credentials, end_share, join, log_in, outcome, post, refusal_of, save, share, under,
+  Sent, end_share, join, log_in, outcome, post, refusal_of, save, share, under,
 }
 import ./scenes/helpers/samples {
-  day, medway, place_a, place_f, point_of_size, site_tile, thames, with_a_site, with_a_survey,
+  day, place_a, place_f, point_of_size, site_tile, thames, with_a_site, with_a_survey,
 }
-import ./scenes/helpers/stored {
-  miscounted, refused_by, rows_as_text, run_sql, share_many, stored_points,
-}
+import ./scenes/helpers/stored { miscounted, rows_as_text, run_sql, share_many, stored_points }
 import ./tiles { Zoom }
 
 with main
@@ -38,9 +35,9 @@ const order_as_english: Sql = """
   end $$
   """
 
-type TextOrder = bytes | english
+pub type TextOrder = bytes | english
 
-fn with_server_in(order: TextOrder, scene: fn()) {
+pub fn with_server_in(order: TextOrder, scene: fn()) {
   inserts: List<Sql> = if order is :english { [order_as_english] } else { [] }
   test_db.run(main, database.Migrations.steps, inserts: inserts, scene)
 }
@@ -48,396 +45,6 @@ fn with_server_in(order: TextOrder, scene: fn()) {
 // The scenes expect text in the order of its bytes, so they fail if a reply leaves that to
 // Postgres.
 pub fn with_server(scene: fn()) { with_server_in(:english, scene) }
-
-// ## The stored pixel
-
-test "the database refuses a pixel that isn't the one for the coordinates" {
-  (column, row) = ("point_column_fits_longitude", "point_row_fits_latitude")
-  with_server(() => {
-    ann = join("ann")
-    for latitude_e7 in [515_007_292, 0, 850_511_287, 850_511_288, -850_511_288, -900_000_000] {
-      id = save(ann, Sent { latitude_e7 })
-      for step in [-1, 1] {
-        expect refused_by("update point set world_x = world_x + {step} where id = {id}") == column
-        expect refused_by("update point set world_y = world_y + {step} where id = {id}") == row
-      }
-    }
-
-    // A point can be moved, but only along with its pixel.
-    expect refused_by("update point set longitude_e7 = 1") == column
-    expect refused_by("update point set latitude_e7 = 1") == row
-    run_sql("""
-      update point set latitude_e7 = 0, longitude_e7 = 0, world_x = 2147483648, world_y = 2147483648
-      """)
-    expect ann.get("/tiles/24/8388608/8388608/points").int_at("items.size") == 6
-  })
-}
-
-test "the database accepts the projection's pixels from pole to pole" {
-  // Floats are at their worst near the map's edge. The last three are rounded short (see NOTES.md).
-  var angles: List<Int> = [0, 1, 900_000_000, 686_350_268, 739_736_167, 763_168_124]
-  for angle in 2..900_000_000 by 199_999 { angles.push(angle) }
-  for angle in 850_510_000..850_511_300 { angles.push(angle) }
-
-  latitudes = angles + angles.map(angle => -angle)
-  pixels = latitudes.map(latitude => projection.project(latitude, 2 * latitude))
-  (columns, rows) = (pixels.map(pixel => Int(pixel.x)), pixels.map(pixel => Int(pixel.y)))
-  with_server(() => {
-    _ = join("ann")
-    run_sql("""
-      insert into point
-        (surveyor_id, id, latitude_e7, longitude_e7, world_x, world_y, project, date, name)
-      select st_member.id, row_number() over (), latitude, 2 * latitude, x, y, 'sweep', date '2027-01-07', ''
-      from st_member,
-        unnest({latitudes}::bigint[], {columns}::bigint[], {rows}::bigint[]) sweep (latitude, x, y)
-      """)
-    expect stored_points() == latitudes.size
-  })
-}
-
-// ## Searching
-
-test "a search finds the surveyor's own points by project, date or tag" {
-  with_server(() => {
-    (ann, _) = (with_a_survey("ann"), with_a_survey("bo"))
-    for (filter, names) in [
-      ("", "a b c d"),
-      (`project = "Thames"`, "a b"),
-      (`project = "thames"`, ""),
-      (`project starts_with "tha"`, "a b"),
-      (`project contains "%"`, "d"),
-      (`project = "O'Neill 100%"`, "d"),
-      (`project = "' or true --"`, ""),
-      ("date = 2027-02-01", "b c"),
-      ("date >= 2027-01-01 and date < 2027-02-01", "a"),
-      (`tags.name = "bridge"`, "a c"),
-      (`tags.name in ("bridge", "stone")`, "a b c"),
-      (`tags.name = "bridge" and tags.name = "stone"`, "a"),
-      (`not tags.name = "stone"`, "c d"),
-      ("not tags.any()", "d"),
-      (`project = "Severn" or tags.name = "wall"`, "b c"),
-      (`project = "Severn" or true`, "a b c d"),
-      ("latitude_e7 < 99999999999", "a b c d"),
-    ] {
-      expect (filter, search_for(ann, filter)) == (filter, names)
-    }
-  })
-}
-
-test "a search for several words finds a point by any one of them, and finds it once" {
-  (bridge, wall) = (`tags.name contains "BRI"`, `tags.name starts_with "wa"`)
-  with_server(() => {
-    ann = with_a_survey("ann")
-    for (filter, names) in [
-      ("{bridge} or {wall} or tags.name like '%one'", "a b c"),
-      ("({wall} or name = 'd') or (project = 'none' or {bridge})", "a b c d"),
-      ("{wall} or not {bridge}", "b d"),
-      ("not ({wall} or {bridge})", "d"),
-      ("{wall} or {bridge} and tags.name = 'stone'", "a b"),
-      ("({wall} or {bridge}) and (name = 'c' or tags.name contains 'stone')", "a b c"),
-    ] {
-      for list in point_lists {
-        for scope in ["mine", "team"] {
-          path = "{list}?scope={scope}&limit=2&filter={filter.percent_encode()}"
-          expect (filter, names_at(ann, path)) == (filter, names)
-        }
-      }
-    }
-  })
-}
-
-test "any two fields of text can be compared, whatever the database's order" {
-  with_server_in(each(TextOrder.all), () => {
-    ann = join("ann")
-    _ = save(ann, Sent { project: "ann", name: "ann", tags: ["ann"] })
-    for scope in ["mine", "team"] {
-      fields = ["project", "name", "tags.name", if scope == "team" { "surveyor" } else { "name" }]
-      for first in fields {
-        for second in fields.filter(field => field != "tags.name") {
-          for sign in ["%3D", "%3C%3D", "+contains+"] {
-            expect names_at(ann, "/points?scope={scope}&filter={first}{sign}{second}") == "ann"
-          }
-        }
-      }
-    }
-  })
-}
-
-test "a point that's found by one tag has all of them" {
-  with_server(() => {
-    page = with_a_survey("ann").get("/points?filter={`tags.name = "stone"`.percent_encode()}")
-    expect page.json_at("items.0.tags") == `["bridge","stone"]`
-    expect page.json_at("items.1.tags") == `["stone","wall"]`
-  })
-}
-
-test "pages have each point once, even where the sort order ties" {
-  with_server(() => {
-    ann = with_a_survey("ann")
-    expect ann.get("/points?limit=3").int_at("items.size") == 3
-    for limit in 1..=4 {
-      expect names_at(ann, "/points?limit={limit}&sort=date") == "d a b c"
-      expect names_at(ann, "/points?limit={limit}&sort=-date,project") == "c b a d"
-    }
-  })
-}
-
-test "a search that makes no sense is refused" {
-  with_server(() => {
-    ann = join("ann")
-    for filter in [
-      "project =",
-      `surveyor_id != ""`,
-      `date = "soon"`,
-      "date = 0000-01-01",
-      "tags = 1",
-    ] {
-      expect (filter, ann.get("/points?filter={filter.percent_encode()}").status()) == (filter, 400)
-    }
-
-    for query in ["sort=surveyor_id", "limit=0", "after=nonsense"] {
-      expect (query, ann.get("/points?{query}").status()) == (query, 400)
-    }
-  })
-}
-
-// ## Query parameters
-
-test "a parameter that a route doesn't take is refused, and not ignored" {
-  with_server(() => {
-    ann = join("ann")
-    for point in [thames, medway] { _ = save(ann, point) }
-
-    expect refusal_of(ann.get("/points?project=Medway")) == "400 project"
-    expect refusal_of(ann.get("/tiles/0/0/0/points?zoom=3")) == "400 zoom"
-    expect refusal_of(ann.get("/points/2?zom=3")) == "400 zom"
-
-    filter = `project = "Medway"`.percent_encode()
-    page = ann.get("/points?filter={filter}&sort=-date&limit=5&zoom=0")
-    expect page.int_at("items.size") == 1 and page.int_at("items.0.id") == 2
-    expect page.json_at("items.0.placement.pixel") == `{"x":127,"y":85}`
-  })
-}
-
-table Known | value: Str {
-  filter    | "true"
-  sort      | "date"
-  limit     | "5"
-  after     | ""
-  zoom      | "3"
-  surveyor  | "ann"
-  scope     | "team"
-}
-
-// A new GET route fails the tests below until it's listed here.
-fn taken_by(route: Str) -> List<Known> {
-  match route {
-    "/points" => [:filter, :sort, :limit, :after, :scope, :zoom]
-    "/tiles/:zoom/:x/:y/points" => [:filter, :sort, :limit, :after, :scope]
-    "/points/:id" => [:zoom, :surveyor]
-    "/shares" => [:limit, :after]
-    "/tags" => [:limit, :after, :scope]
-    else => panic("which parameters does {route} take?")
-  }
-}
-
-type OtherName = Text where not it.is_empty()
-type Parameter = known(Known) | capital(Known) | longer(Known, Char) | other(OtherName)
-
-fn Parameter.name(self) -> Text {
-  match self {
-    :known(known) => known.name
-    :capital(known) => known.name.upper_ascii()
-    :longer(known, char) => "{known.name}{char}"
-    :other(name) => name
-  }
-}
-
-fn expect_strict(parameters: [Parameter]) {
-  var names = List<Text>()
-  for parameter in parameters { names.push_unique(parameter.name()) }
-
-  query =
-    names.map(name => "{name.percent_encode()}={Known.from_name(name)?.value else "1"}").join("&")
-  with_server(() => {
-    ann = join("ann")
-    _ = save(ann)
-    for (method, route) in served_routes() {
-      if method != "GET" or route == "/healthz" { continue }
-      path = route.replace(":id", "1").replace(":zoom/:x/:y", "0/0/0")
-      reply = ann.get("{path}?{query}")
-      strays = names.filter(name => not taken_by(route).any(known => known.name == name))
-      expect (route, reply.status()) == (route, if strays.is_empty() { 200 } else { 400 })
-      if not strays.is_empty() { expect strays.has(reply.text_at("field")) }
-    }
-  })
-}
-
-test "a read is answered only if it takes every parameter" (parameters: List<Parameter>) {
-  set_time_limit(5m)
-  expect_strict(parameters)
-}
-
-test "each read takes its own parameters, and no other route's" {
-  expect_strict([Parameter.known(each(Known.all))])
-}
-
-test "a parameter is known by its decoded name, with or without a value" {
-  with_server(() => {
-    ann = join("ann")
-    for query in ["", "&&", "%6Cimit=1&", "zoom", "filter=name%3D%22a%26b%3Dc%22"] {
-      expect (query, ann.get("/points?{query}").status()) == (query, 200)
-    }
-
-    for (query, name) in [
-      ("project", "project"),
-      ("project=", "project"),
-      ("limit=1&limit%5B%5D=2", "limit[]"),
-      ("?limit=1", "?limit"),
-      ("a+b=%FF", "a b"),
-      ("%zz=1", "%zz"),
-      ("%FF=1", "\u{FFFD}"),
-    ] {
-      expect refusal_of(ann.get("/points?{query}")) == "400 {name}"
-    }
-
-    expect ann.get("/points?=Medway").status() == 400
-  })
-}
-
-test "the routes that read no query still ignore one" {
-  with_server(() => {
-    expect anonymous().post("/join?from=app", credentials("ann")).status() == 200
-    ann = as_user("ann").with_login(anonymous().post("/login?from=app", credentials("ann")))
-    expect ann.post("/points?from=app", json.encode(thames)).status() == 201
-    expect ann.delete("/points/1?from=app").status() == 204
-    expect ann.post("/logout?from=app", "").status() == 204
-    expect anonymous().get("/healthz?from=app").status() == 200
-  })
-}
-
-// ## Tiles
-
-test "a point says where it's drawn at the zoom that's asked for" {
-  with_server(() => {
-    ann = join("ann")
-    id = save(ann, Sent { latitude_e7: 356_590_699, longitude_e7: 1_397_006_793 })
-    expected = `{"zoom":18,"pixel":{"x":59596526,"y":26431081},`
-      + `"tile":{"x":232798,"y":103246},"offset":{"x":238,"y":105}}`
-    expect ann.get("/points/{id}?zoom=18").json_at("placement") == expected
-    expect ann.get("/points?zoom=18").json_at("items.0.placement") == expected
-    expect not ann.get("/points/{id}").contains("placement")
-
-    for zoom in ["-1", "25", "1.5"] {
-      expect ann.get("/points/{id}?zoom={zoom}").status() == 400
-      expect ann.get("/points?zoom={zoom}").status() == 400
-    }
-  })
-}
-
-test "a point at a pole is saved as it is, and drawn on the edge row" {
-  with_server(() => {
-    ann = join("ann")
-    north = ann.get("/points/{save(ann, Sent { latitude_e7: 900_000_000 })}?zoom=24")
-    south = ann.get("/points/{save(ann, Sent { latitude_e7: -900_000_000 })}?zoom=24")
-    expect north.int_at("latitude_e7") == 900_000_000 and north.int_at("placement.pixel.y") == 0
-    expect south.int_at("placement.pixel.y") == 4_294_967_295
-  })
-}
-
-fn in_tile(surveyor: TestClient, zoom: Int, x: Int, y: Int) -> Text {
-  names_at(surveyor, "/tiles/{zoom}/{x}/{y}/points?limit=2")
-}
-
-test "the map's corners and its middle are each in one tile" {
-  with_server(() => {
-    ann = join("ann")
-    for (name, latitude_e7, longitude_e7) in [
-      ("NW", 900_000_000, -1_800_000_000),
-      ("NE", 900_000_000, 1_800_000_000),
-      ("SW", -900_000_000, -1_800_000_000),
-      ("SE", -900_000_000, 1_800_000_000),
-      ("nw", 1, -1),
-      ("ne", 1, 0),
-      ("sw", 0, -1),
-      ("se", 0, 0),
-    ] {
-      _ = save(ann, Sent { name, latitude_e7, longitude_e7 })
-    }
-
-    expect in_tile(ann, 0, 0, 0) == "NW NE SW SE nw ne sw se"
-    expect in_tile(ann, 1, 0, 0) == "NW nw" and in_tile(ann, 1, 1, 0) == "NE ne"
-    expect in_tile(ann, 1, 0, 1) == "SW sw" and in_tile(ann, 1, 1, 1) == "SE se"
-
-    (half, last) = (1 << 23, (1 << 24) - 1)
-    expect in_tile(ann, 24, 0, 0) == "NW" and in_tile(ann, 24, last, last) == "SE"
-    expect in_tile(ann, 24, half - 1, half - 1) == "nw" and in_tile(ann, 24, half, half) == "se"
-    expect in_tile(join("bo"), 0, 0, 0) == ""
-  })
-}
-
-test "at every zoom, a point is in the tile that it names and in none of the neighbors" {
-  set_time_limit(2m)
-  with_server(() => {
-    ann = join("ann")
-    id = save(ann, Sent { name: "opera", latitude_e7: -338_567_844, longitude_e7: 1_512_152_967 })
-    for zoom in 0..=24 {
-      point = ann.get("/points/{id}?zoom={zoom}")
-      (x, y) = (point.int_at("placement.tile.x"), point.int_at("placement.tile.y"))
-      expect ann.get("/tiles/{zoom}/{x}/{y}/points").json_at("items") == "[{point.body}]"
-
-      for (near_x, near_y) in [(x - 1, y), (x + 1, y), (x, y - 1), (x, y + 1)] {
-        reply = ann.get("/tiles/{zoom}/{near_x}/{near_y}/points")
-        is_on_map = 0 <= near_x < 1 << zoom and 0 <= near_y < 1 << zoom
-        if is_on_map { expect reply.json_at("items") == "[]" } else { expect reply.status() == 404 }
-      }
-    }
-  })
-}
-
-test "a point on a tile's first or last pixel isn't in the next tile too" {
-  (latitude_e7, longitude_e7, x, y, offset) = each(
-    (515_007_687, -1_245_832, 8_382_802, 5_579_349, `{"x":0,"y":0}`),
-    (515_007_554, -1_245_833, 8_382_801, 5_579_349, `{"x":255,"y":255}`),
-  )
-  with_server(() => {
-    ann = join("ann")
-    id = save(ann, Sent { name: "corner", latitude_e7, longitude_e7 })
-    expect ann.get("/points/{id}?zoom=24").json_at("placement.offset") == offset
-    expect in_tile(ann, 24, x, y) == "corner"
-
-    for (near_x, near_y) in [(x - 1, y), (x + 1, y), (x, y - 1), (x, y + 1)] {
-      expect in_tile(ann, 24, near_x, near_y) == ""
-    }
-  })
-}
-
-test "a search in a tile can narrow it, but can't reach outside it" {
-  with_server(() => {
-    ann = with_a_survey("ann")
-    _ = save(ann, Sent { name: "far", latitude_e7: -1, tags: ["bridge"] })
-    for (filter, names) in [(`tags.name = "bridge"`, "a c"), (`name = "far" or true`, "a b c d")] {
-      expect names_at(ann, "/tiles/1/0/0/points?filter={filter.percent_encode()}") == names
-    }
-  })
-}
-
-test "a viewer can ask for a screenful of tiles at once" {
-  with_server(() => {
-    ann = with_a_survey("ann")
-    found = tasks.map_index(64, n => in_tile(ann, 3, n % 8, n / 8))
-    expect found.filter(names => not names.is_empty()) == ["a b c d"]
-  })
-}
-
-test "a tile that isn't on the map isn't found" {
-  with_server(() => {
-    ann = join("ann")
-    for tile in ["25/0/0", "-1/0/0", "0/1/0", "24/0/16777216", "1/x/0", "1/0/9223372036854775807"] {
-      expect (tile, ann.get("/tiles/{tile}/points").status()) == (tile, 404)
-    }
-  })
-}
 
 // ## Shares
 

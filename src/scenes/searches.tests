@@ -1,0 +1,111 @@
+// Searching one's points by a filter.
+import ./helpers/lists { names_at, point_lists, search_for }
+import ./helpers/requests { Sent, join, save }
+import ./helpers/samples { with_a_survey }
+import /src/main { TextOrder, with_server, with_server_in }
+
+with main
+
+test "a search finds the surveyor's own points by project, date or tag" {
+  with_server(() => {
+    (ann, _) = (with_a_survey("ann"), with_a_survey("bo"))
+    for (filter, names) in [
+      ("", "a b c d"),
+      (`project = "Thames"`, "a b"),
+      (`project = "thames"`, ""),
+      (`project starts_with "tha"`, "a b"),
+      (`project contains "%"`, "d"),
+      (`project = "O'Neill 100%"`, "d"),
+      (`project = "' or true --"`, ""),
+      ("date = 2027-02-01", "b c"),
+      ("date >= 2027-01-01 and date < 2027-02-01", "a"),
+      (`tags.name = "bridge"`, "a c"),
+      (`tags.name in ("bridge", "stone")`, "a b c"),
+      (`tags.name = "bridge" and tags.name = "stone"`, "a"),
+      (`not tags.name = "stone"`, "c d"),
+      ("not tags.any()", "d"),
+      (`project = "Severn" or tags.name = "wall"`, "b c"),
+      (`project = "Severn" or true`, "a b c d"),
+      ("latitude_e7 < 99999999999", "a b c d"),
+    ] {
+      expect (filter, search_for(ann, filter)) == (filter, names)
+    }
+  })
+}
+
+test "a search for several words finds a point by any one of them, and finds it once" {
+  (bridge, wall) = (`tags.name contains "BRI"`, `tags.name starts_with "wa"`)
+  with_server(() => {
+    ann = with_a_survey("ann")
+    for (filter, names) in [
+      ("{bridge} or {wall} or tags.name like '%one'", "a b c"),
+      ("({wall} or name = 'd') or (project = 'none' or {bridge})", "a b c d"),
+      ("{wall} or not {bridge}", "b d"),
+      ("not ({wall} or {bridge})", "d"),
+      ("{wall} or {bridge} and tags.name = 'stone'", "a b"),
+      ("({wall} or {bridge}) and (name = 'c' or tags.name contains 'stone')", "a b c"),
+    ] {
+      for list in point_lists {
+        for scope in ["mine", "team"] {
+          path = "{list}?scope={scope}&limit=2&filter={filter.percent_encode()}"
+          expect (filter, names_at(ann, path)) == (filter, names)
+        }
+      }
+    }
+  })
+}
+
+test "any two fields of text can be compared, whatever the database's order" {
+  with_server_in(each(TextOrder.all), () => {
+    ann = join("ann")
+    _ = save(ann, Sent { project: "ann", name: "ann", tags: ["ann"] })
+    for scope in ["mine", "team"] {
+      fields = ["project", "name", "tags.name", if scope == "team" { "surveyor" } else { "name" }]
+      for first in fields {
+        for second in fields.filter(field => field != "tags.name") {
+          for sign in ["%3D", "%3C%3D", "+contains+"] {
+            expect names_at(ann, "/points?scope={scope}&filter={first}{sign}{second}") == "ann"
+          }
+        }
+      }
+    }
+  })
+}
+
+test "a point that's found by one tag has all of them" {
+  with_server(() => {
+    page = with_a_survey("ann").get("/points?filter={`tags.name = "stone"`.percent_encode()}")
+    expect page.json_at("items.0.tags") == `["bridge","stone"]`
+    expect page.json_at("items.1.tags") == `["stone","wall"]`
+  })
+}
+
+test "pages have each point once, even where the sort order ties" {
+  with_server(() => {
+    ann = with_a_survey("ann")
+    expect ann.get("/points?limit=3").int_at("items.size") == 3
+    for limit in 1..=4 {
+      expect names_at(ann, "/points?limit={limit}&sort=date") == "d a b c"
+      expect names_at(ann, "/points?limit={limit}&sort=-date,project") == "c b a d"
+    }
+  })
+}
+
+test "a search that makes no sense is refused" {
+  with_server(() => {
+    ann = join("ann")
+    for filter in [
+      "project =",
+      `surveyor_id != ""`,
+      `date = "soon"`,
+      "date = 0000-01-01",
+      "tags = 1",
+    ] {
+      expect (filter, ann.get("/points?filter={filter.percent_encode()}").status()) == (filter, 400)
+    }
+
+    for query in ["sort=surveyor_id", "limit=0", "after=nonsense"] {
+      expect (query, ann.get("/points?{query}").status()) == (query, 400)
+    }
+  })
+}
