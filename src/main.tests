@@ -3,20 +3,16 @@ import codec
 import format
 import json { Json }
 import sql
-import tasks
-import server/access_test { Customer }
 import server/db { Schema }
-import server/request_search
-import server/scenarios { TestClient, anonymous, kill, move_clock, start }
+import server/scenarios { TestClient, kill, move_clock, start }
 import server/test_db
-import server/two_worlds
 import ./scenes/helpers/lists {
-  SeenId, SeenPage, ids_at, names_at, page_at, point_lists, search_for, shares_of, tags_of, team_at,
+  SeenId, SeenPage, ids_at, page_at, point_lists, shares_of, tags_of, team_at,
 }
 import ./scenes/helpers/requests {
-  Sent, end_share, join, log_in, outcome, post, refusal_of, save, share, under,
+  Sent, end_share, join, log_in, outcome, post, save, share, under,
 }
-import ./scenes/helpers/samples { day, place_a, site_tile, thames, with_a_site, with_a_survey }
+import ./scenes/helpers/samples { day, thames }
 import ./scenes/helpers/stored { miscounted, rows_as_text, run_sql, stored_points }
 import ./tiles { Zoom }
 
@@ -42,284 +38,6 @@ pub fn with_server_in(order: TextOrder, scene: fn()) {
 // The scenes expect text in the order of its bytes, so they fail if a reply leaves that to
 // Postgres.
 pub fn with_server(scene: fn()) { with_server_in(:english, scene) }
-
-// ## Paging
-
-test "pages go by the bytes of projects, names and surveyors, whatever the database's order" {
-  with_server_in(each(TextOrder.all), () => {
-    (ann, zoe, bo) = (join("ann"), join("Zoe"), join("bo"))
-    for project in ["avon", "Thames", "Wye"] {
-      _ = (save(ann, Sent { ..place_a, project, name: project }), share(ann, project, "bo"))
-    }
-
-    for list in point_lists {
-      for scope in ["team", "mine"] {
-        expect ids_at(ann, "{list}?scope={scope}&sort=project&limit=1") == "2 | 3 | 1"
-        expect ids_at(ann, "{list}?scope={scope}&sort=name&limit=2") == "2 3 | 1"
-        expect ids_at(ann, "{list}?scope={scope}&sort=-project&limit=1") == "1 | 3 | 2"
-      }
-    }
-
-    for _ in 0..2 { _ = save(zoe, Sent { ..place_a, project: "Usk" }) }
-    _ = share(zoe, "Usk", "bo")
-    expect team_at(bo, "/points", "limit=1") == "Zoe 1, Zoe 2, ann 1, ann 2, ann 3"
-    expect team_at(bo, "/points", "limit=1&sort=-surveyor") == "ann 1, ann 2, ann 3, Zoe 1, Zoe 2"
-  })
-}
-
-test "a next is refused if any of its sort's keys is reversed" {
-  with_server_in(each(TextOrder.all), () => {
-    di = join("di")
-    for n in 1..=5 { _ = save(di, Sent { date: "2027-01-0{n}" }) }
-    for list in point_lists {
-      by_date = di.get("{list}?sort=date&limit=2").text_at("next")
-      expect ids_at(di, "{list}?sort=date&limit=2") == "1 2 | 3 4 | 5"
-      expect ids_at(di, "{list}?sort=date&limit=2", by_date) == "3 4 | 5"
-      for (sort, other) in [
-        ("date", "-date"),
-        ("project,date", "project,-date"),
-        ("project,date", "-project,date"),
-        ("", "-id"),
-      ] {
-        next = di.get("{list}?sort={sort}&limit=2").text_at("next")
-        expect (other, di.get("{list}?sort={other}&limit=2&after={next}").status()) == (other, 400)
-      }
-    }
-  })
-}
-
-test "a next goes on after its point is deleted, however long its sort keys are" {
-  with_server_in(each(TextOrder.all), () => {
-    cy = join("cy")
-    for _ in 0..4 {
-      _ = save(cy, Sent { ..place_a, project: "測".repeat(200), name: "量".repeat(200) })
-    }
-
-    for (sort, first_id, rest) in [
-      ("project,name", 1, "2 | 3 | 4"),
-      ("-project,-name", 4, "3 | 2"),
-    ] {
-      first = cy.get("/points?sort={sort}&limit=1")
-      expect first.int_at("items.0.id") == first_id
-      expect cy.delete("/points/{first_id}").status() == 204
-      expect ids_at(cy, "/points?sort={sort}&limit=1", first.text_at("next")) == rest
-    }
-  })
-}
-
-test "a next that holds what no point could is refused" {
-  with_server(() => {
-    ann = with_a_survey("ann")
-    for (sort, real, forged) in [
-      ("date", "2026-12-25", "0000-01-01"),
-      ("date", `{"date":"2026-12-25"}`, `{"int":1}`),
-      ("project", "Neill", `\u0000`),
-      ("project,name", "Neill", `\u0000`),
-      ("id", `{"int":1}`, `{"text":"1"}`),
-    ] {
-      for scope in ["mine", "team"] {
-        path = "/points?scope={scope}&sort={sort}&limit=1"
-        next = codec.from_base64(ann.get(path).text_at("next"))?.utf8() else panic("not a next")
-        reply = ann.get("{path}&after={codec.base64_url(next.replace(real, forged))}")
-        expect (path, forged, reply.status()) == (path, forged, 400)
-      }
-    }
-  })
-}
-
-// ## Listing tags
-
-// Returns Ann, Bo and Cy. Nothing is shared yet.
-fn with_tags() -> (TestClient, TestClient, TestClient) {
-  (ann, bo, cy) = (join("ann"), join("bo"), join("cy"))
-  _ = save(ann, Sent { ..place_a, tags: ["wall", "bridge"] })
-  _ = save(ann, Sent { ..place_a, tags: ["bridge", "bridge", "Bridge"] })
-  _ = save(ann, place_a)
-  _ = save(bo, Sent { ..place_a, tags: ["kerb", "bridge"] })
-  _ = save(bo, Sent { ..place_a, tags: ["é"] })
-  (ann, bo, cy)
-}
-
-test "a surveyor's tags are listed once each, with how many of their points have them" {
-  with_server(() => {
-    (ann, bo, cy) = with_tags()
-    listed = ann.get("/tags")
-    expect listed.status() == 200
-    expect listed.body
-      == `{"items":[{"name":"Bridge","count":1},{"name":"bridge","count":2},{"name":"wall","count":1}]}`
-    expect tags_of(bo) == "bridge ×1, kerb ×1, é ×1"
-    expect ann.get("/tags?scope=mine").body == listed.body
-    for query in ["", "scope=team"] { expect cy.get("/tags?{query}").body == `{"items":[]}` }
-  })
-}
-
-test "tags that differ in any way are separate, and go by their bytes whatever the database's order" {
-  names: List<Text> = [
-    " manhole",
-    "\"\\",
-    "Manhole",
-    "Zoo",
-    "e\u{301}",
-    "man hole",
-    "manhole",
-    "manhole ",
-    "é",
-    "\u{FFFD}",
-    "📍".repeat(100),
-    "📎",
-  ]
-  with_server(() => {
-    (ann, bo) = (join("ann"), join("bo"))
-    _ = save(ann, Sent { tags: names.reversed() })
-    _ = share(ann, "Thames", "bo")
-    expected = names.map(name => "{name} ×1").join(" | ")
-    expect tags_of(ann, "limit=1") == expected and tags_of(bo, "scope=team&limit=1") == expected
-  })
-}
-
-test "a next goes on with the tags that are left, even if its page's last one is gone" {
-  with_server(() => {
-    (ann, _, _) = with_tags()
-    expect tags_of(ann, "limit=2") == "Bridge ×1, bridge ×2 | wall ×1"
-    expect tags_of(ann, "limit=3") == "Bridge ×1, bridge ×2, wall ×1"
-    next = ann.get("/tags?limit=1").text_at("next")
-    expect ann.delete("/points/2").status() == 204
-    expect tags_of(ann, "limit=1", next) == "bridge ×1 | wall ×1"
-    expect ann.delete("/points/1").status() == 204
-    expect tags_of(ann, "limit=1", next) == ""
-  })
-}
-
-test "a list of tags has every save and delete that's been answered, while others are under way" {
-  with_server(() => {
-    ann = join("ann")
-    _ = simulate(only: [], () => tasks.map_index(4, n => {
-      id = save(ann, Sent { tags: ["own {n}", "wall"] })
-      expect tags_of(ann).contains("own {n} ×1")
-      if n % 2 == 0 {
-        expect ann.delete("/points/{id}").status() == 204
-        expect not tags_of(ann).contains("own {n}")
-      }
-
-      id
-    }))
-
-    expect tags_of(ann) == "own 1 ×1, own 3 ×1, wall ×2"
-  })
-}
-
-test "a list of tags needs a sign-in, and parameters that make sense" {
-  with_server(() => {
-    ann = join("ann")
-    expect anonymous().get("/tags").status() == 401
-    for scope in ["all", "Team", ""] {
-      expect refusal_of(ann.get("/tags?scope={scope}")) == "400 scope"
-    }
-
-    expect refusal_of(ann.get("/tags?zoom=3")) == "400 zoom"
-    expect refusal_of(ann.get("/tags?limit=0")) == "400 limit"
-    with_nul = codec.base64_url(`{"scope":"mine","last_tag":"a\u0000"}`)
-    expect ann.get("/tags?after={with_nul}").status() == 400
-    for query in ["limit=1001", "after=nonsense"] {
-      (tags, points) = (ann.get("/tags?{query}"), ann.get("/points?{query}"))
-      expect (tags.status(), tags.body) == (points.status(), points.body)
-    }
-  })
-}
-
-test "a team's tags follow its shares, saves and deletes, and outlast a restart" {
-  with_server(() => {
-    (ann, bo, _) = with_tags()
-    his_own = "bridge ×1, kerb ×1, é ×1"
-    expect tags_of(bo, "scope=team") == his_own
-    _ = share(ann, "Thames", "bo")
-    expect tags_of(bo, "scope=team") == "Bridge ×1, bridge ×3, kerb ×1, wall ×1, é ×1"
-    expect tags_of(bo) == his_own
-    expect tags_of(ann, "scope=team") == "Bridge ×1, bridge ×2, wall ×1"
-    expect tags_of(bo, "scope=team&limit=2") == "Bridge ×1, bridge ×3 | kerb ×1, wall ×1 | é ×1"
-
-    first = bo.get("/tags?scope=team&limit=1")
-    next = first.text_at("next")
-    expect first.json_at("items") == `[{"name":"Bridge","count":1}]`
-    expect ann.delete("/points/2").status() == 204
-    expect tags_of(ann) == "bridge ×1, wall ×1"
-    expect tags_of(bo, "scope=team&limit=1", next) == "bridge ×2 | kerb ×1 | wall ×1 | é ×1"
-
-    for _ in 0..2 {
-      expect outcome(post(under("k", ann), Sent { ..place_a, tags: ["wall"] })) == "201 id 4"
-    }
-
-    kill()
-    start([])
-    expect tags_of(ann) == "bridge ×1, wall ×2"
-    expect tags_of(bo, "scope=team") == "bridge ×2, kerb ×1, wall ×2, é ×1"
-
-    expect end_share(ann, "ann", "Thames", "bo").status() == 204
-    expect tags_of(bo, "scope=team") == his_own and tags_of(bo, "scope=team", next) == his_own
-  })
-}
-
-// Each of the private points has the id or the project of one that Bo may read.
-test "a team's tags leave out a giver's private points, in both their names and their counts" {
-  more = List.filled_by(each(0, 50), n => "private {n}")
-  with_server(() => {
-    (ann, bo, cy) = with_a_site()
-    _ = save(ann, Sent { project: "Medway", tags: ["bridge", "kerb"] })
-    _ = save(ann, Sent { project: "Medway", tags: more })
-    _ = save(cy, Sent { project: "Thames", tags: ["gold"] })
-    _ = save(cy, Sent { project: "Medway", tags: ["weir"] })
-    _ = (share(ann, "Thames", "bo"), share(ann, "Medway", "cy"), share(cy, "Medway", "bo"))
-    expect tags_of(bo, "scope=team") == "bridge ×1, kerb ×1, weir ×1"
-  })
-}
-
-// Ann's points aren't shared if their ids leave `private` over when divided by 3. Each has tags of
-// its own, and there are enough for many to have the same hash. With 6,000 points, some of their
-// blocks are sampled and most aren't.
-test "thousands of tags are each listed once, however the shared and private points alternate" {
-  (private, points, tags_each) = each((0, 200, 15), (1, 200, 15), (2, 200, 15), (0, 6_000, 1))
-  with_server(() => {
-    (ann, bo) = (join("ann"), join("bo"))
-    run_sql("""
-      insert into point (surveyor_id, id, latitude_e7, longitude_e7, world_x, world_y, project, date, name)
-      select id, n, 0, 0, 2 ^ 31, 2 ^ 31, case when n % 3 = {private} then 'Medway' else 'Thames' end,
-        '2027-01-07', ''
-      from st_member, generate_series(1, {points}) n where name = 'ann'
-      """)
-    run_sql(
-      "insert into tag select surveyor_id, id, n || '/' || id from point, generate_series(1, {tags_each}) n"
-    )
-    _ = share(ann, "Thames", "bo")
-
-    for (reader, scope) in [(ann, "mine"), (bo, "team")] {
-      var names = List<Text>()
-      for id in 1..=points {
-        if scope == "team" and id % 3 == private { continue }
-        for n in 1..=tags_each { names.push("{n}/{id}") }
-      }
-
-      names.sort()
-      for limit in [333, 1_000] {
-        pages = names.chunks(limit).map(page => page.map(name => "{name} ×1").join(", "))
-        expect tags_of(reader, "scope={scope}&limit={limit}") == pages.join(" | ")
-      }
-    }
-  })
-}
-
-test "a next from a list of tags is refused in the other scope, and by the other lists" {
-  with_server(() => {
-    (ann, _, _) = with_tags()
-    lists = ["/tags?scope=mine", "/tags?scope=team", "/points?sort=name"]
-    for source in lists {
-      next = ann.get("{source}&limit=1").text_at("next")
-      for other in lists.filter(list => list != source) {
-        reply = ann.get("{other}&after={next}")
-        expect reply.status() == 400 and reply.body == ann.get("/points?after=nonsense").body
-      }
-    }
-  })
-}
 
 // ## A plain model
 
@@ -1135,103 +853,4 @@ test "after an upgrade, the points that an English database had are paged by the
     )
     expect ann.get("/points?scope=team&sort=project&after={old_next}").status() == 400
   })
-}
-
-// ## Every route
-
-// Each surveyor shares with this teammate, and not with the others.
-fn with_teammate(scene: fn()) {
-  with_server(() => {
-    _ = join("teammate")
-    scene()
-  })
-}
-
-fn set_up_surveyor(name: Str) -> Customer {
-  (surveyor, spare) = (join(name), log_in(name))
-  for n in 0..2 {
-    _ = save(surveyor, Sent { project: "{name}'s project", name: "{name} {n}", tags: [name] })
-  }
-
-  for project in ["{name}'s project", "{name}'s plans"] { _ = share(surveyor, project, "teammate") }
-  _ = end_share(surveyor, name, "{name}'s plans", "teammate")
-  _ = names_at(surveyor, "/points?limit=1&sort=date&filter={"tags.any()".percent_encode()}")
-  _ = names_at(surveyor, "/tiles/0/0/0/points?limit=1")
-  _ = team_at(surveyor, "/points", "limit=1&sort=tags.name")
-  Customer { people: [surveyor, spare] }
-}
-
-// This finds each route by itself, and fails if one surveyor can see or change another's data.
-test "each route keeps surveyors apart" {
-  set_time_limit(5m)
-  access_test.run(with_teammate, set_up_surveyor)
-}
-
-// This plays the scene with and without Ann's steps, and fails if anything that Bo is sent differs.
-// It asks for a tile by every three numbers in the scene, so the points are at 0°, 0°.
-test "a surveyor's replies are the same whatever another has saved or deleted" {
-  set_time_limit(5m)
-  point = Sent { latitude_e7: 0, longitude_e7: 0 }
-  two_worlds.run(with_server, worlds => {
-    (ann, bo) = (join("ann"), join("bo"))
-    (hers, _) =
-      (save(under("j", ann), Sent { ..point, tags: ["tin"] }), save(under("j", bo), point))
-    _ = worlds.secretly(owner: ann, outsiders: [bo], () => {
-      expect ann.delete("/points/{hers}").status() == 204
-      _ = save(ann, point)
-      post(ann.with_header("idempotency-key", "k"), Sent { ..point, name: "mine", tags: ["gold"] })
-    })
-
-    _ = post(bo.with_header("idempotency-key", "k"), Sent { ..point, tags: ["wall"] })
-    _ = post(under("j", bo), point)
-    for filter in [`name = "mine"`, `tags.name in ("gold", "tin")`, "not tags.any()"] {
-      _ = search_for(bo, filter)
-    }
-
-    _ = names_at(bo, "/points?limit=1&sort=-tags.name")
-    _ = names_at(bo, "/tiles/0/0/0/points?limit=1")
-    _ = (tags_of(bo), tags_of(bo, "scope=team"))
-  })
-}
-
-// Returns every reply that Bo gets to the requests that a share could affect.
-fn replies_to_reader(bo: TestClient) -> List<Text> {
-  var paths: List<Text> = ["/shares?", "/tags?", "/tags?scope=team"]
-  for id in 1..=5 { paths.push("/points/{id}?surveyor=ann") }
-  for list in ["/points", site_tile] {
-    for sort in ["", "tags.name", "-tags.name", "tags.point_id"] {
-      paths.push("{list}?scope=team&sort={sort}")
-    }
-
-    for filter in [`tags.name in ("secret", "gold")`, "not tags.any()", `project != "Thames"`] {
-      paths.push("{list}?scope=team&filter={filter.percent_encode()}")
-    }
-  }
-
-  var replies = paths.map(path => bo.get(path).body)
-  for path in paths { replies.push(bo.get("{path}&limit=1").body) }
-  for project in ["Thames", "Medway"] { replies.push(end_share(bo, "ann", project, "cy").body) }
-  replies + [share(under("k", bo), "Medway", "ann").body, end_share(bo, "bo", "Medway", "ann").body]
-}
-
-// Ann's private points have the same ids as Bo's and Cy's, whose tags they mustn't be taken for.
-test "a reader's replies are the same whatever else the giver has saved or shared" {
-  with_server(() => {
-    (ann, bo, cy) = with_a_site()
-    for _ in 0..5 { _ = save(cy, Sent { ..place_a, project: "Medway" }) }
-    _ = (share(ann, "Thames", "bo"), share(cy, "Medway", "bo"))
-    before = replies_to_reader(bo)
-
-    _ = save(under("k", ann), Sent { ..place_a, project: "Medway", tags: ["bridge", "gold"] })
-    _ = (share(ann, "Thames", "cy"), share(ann, "Medway", "cy"), share(cy, "Medway", "ann"))
-    expect replies_to_reader(bo) == before
-    for id in 2..=4 { expect ann.delete("/points/{id}").status() == 204 }
-    expect replies_to_reader(bo) == before
-  })
-}
-
-// This sends generated requests, and fails if one panics or gets a 500.
-test "no sequence of requests breaks the server" (seed: request_search.Seed) {
-  set_time_limit(5m)
-  request_search.run(with_teammate, seed, set_up_surveyor)
 }

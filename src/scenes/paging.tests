@@ -1,0 +1,90 @@
+// The order of a search, and its `next`.
+import codec
+import ./helpers/lists { ids_at, point_lists, team_at }
+import ./helpers/requests { Sent, join, save, share }
+import ./helpers/samples { place_a, with_a_survey }
+import /src/main { TextOrder, with_server, with_server_in }
+
+with main
+
+test "pages go by the bytes of projects, names and surveyors, whatever the database's order" {
+  with_server_in(each(TextOrder.all), () => {
+    (ann, zoe, bo) = (join("ann"), join("Zoe"), join("bo"))
+    for project in ["avon", "Thames", "Wye"] {
+      _ = (save(ann, Sent { ..place_a, project, name: project }), share(ann, project, "bo"))
+    }
+
+    for list in point_lists {
+      for scope in ["team", "mine"] {
+        expect ids_at(ann, "{list}?scope={scope}&sort=project&limit=1") == "2 | 3 | 1"
+        expect ids_at(ann, "{list}?scope={scope}&sort=name&limit=2") == "2 3 | 1"
+        expect ids_at(ann, "{list}?scope={scope}&sort=-project&limit=1") == "1 | 3 | 2"
+      }
+    }
+
+    for _ in 0..2 { _ = save(zoe, Sent { ..place_a, project: "Usk" }) }
+    _ = share(zoe, "Usk", "bo")
+    expect team_at(bo, "/points", "limit=1") == "Zoe 1, Zoe 2, ann 1, ann 2, ann 3"
+    expect team_at(bo, "/points", "limit=1&sort=-surveyor") == "ann 1, ann 2, ann 3, Zoe 1, Zoe 2"
+  })
+}
+
+test "a next is refused if any of its sort's keys is reversed" {
+  with_server_in(each(TextOrder.all), () => {
+    di = join("di")
+    for n in 1..=5 { _ = save(di, Sent { date: "2027-01-0{n}" }) }
+    for list in point_lists {
+      by_date = di.get("{list}?sort=date&limit=2").text_at("next")
+      expect ids_at(di, "{list}?sort=date&limit=2") == "1 2 | 3 4 | 5"
+      expect ids_at(di, "{list}?sort=date&limit=2", by_date) == "3 4 | 5"
+      for (sort, other) in [
+        ("date", "-date"),
+        ("project,date", "project,-date"),
+        ("project,date", "-project,date"),
+        ("", "-id"),
+      ] {
+        next = di.get("{list}?sort={sort}&limit=2").text_at("next")
+        expect (other, di.get("{list}?sort={other}&limit=2&after={next}").status()) == (other, 400)
+      }
+    }
+  })
+}
+
+test "a next goes on after its point is deleted, however long its sort keys are" {
+  with_server_in(each(TextOrder.all), () => {
+    cy = join("cy")
+    for _ in 0..4 {
+      _ = save(cy, Sent { ..place_a, project: "測".repeat(200), name: "量".repeat(200) })
+    }
+
+    for (sort, first_id, rest) in [
+      ("project,name", 1, "2 | 3 | 4"),
+      ("-project,-name", 4, "3 | 2"),
+    ] {
+      first = cy.get("/points?sort={sort}&limit=1")
+      expect first.int_at("items.0.id") == first_id
+      expect cy.delete("/points/{first_id}").status() == 204
+      expect ids_at(cy, "/points?sort={sort}&limit=1", first.text_at("next")) == rest
+    }
+  })
+}
+
+test "a next that holds what no point could is refused" {
+  with_server(() => {
+    ann = with_a_survey("ann")
+    for (sort, real, forged) in [
+      ("date", "2026-12-25", "0000-01-01"),
+      ("date", `{"date":"2026-12-25"}`, `{"int":1}`),
+      ("project", "Neill", `\u0000`),
+      ("project,name", "Neill", `\u0000`),
+      ("id", `{"int":1}`, `{"text":"1"}`),
+    ] {
+      for scope in ["mine", "team"] {
+        path = "/points?scope={scope}&sort={sort}&limit=1"
+        next = codec.from_base64(ann.get(path).text_at("next"))?.utf8() else panic("not a next")
+        reply = ann.get("{path}&after={codec.base64_url(next.replace(real, forged))}")
+        expect (path, forged, reply.status()) == (path, forged, 400)
+      }
+    }
+  })
+}
