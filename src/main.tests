@@ -1,20 +1,17 @@
 // These tests run the real server beside an empty database, on a simulated network and clock.
 import codec
-import format
-import json { Json }
+import json
 import sql
 import server/db { Schema }
 import server/scenarios { TestClient, kill, move_clock, start }
 import server/test_db
-import ./scenes/helpers/lists {
-  SeenId, SeenPage, ids_at, page_at, point_lists, shares_of, tags_of, team_at,
-}
-import ./scenes/helpers/requests {
-  Sent, end_share, join, log_in, outcome, post, save, share, under,
-}
+import ./scenes/helpers/lists { SeenId, ids_at, page_at, point_lists }
+import ./scenes/helpers/requests { Sent, join, log_in, outcome, post, save, share, under }
 import ./scenes/helpers/samples { day, thames }
-import ./scenes/helpers/stored { miscounted, rows_as_text, run_sql, stored_points }
-import ./tiles { Zoom }
+import ./scenes/helpers/stored { rows_as_text, run_sql, stored_points }
+import ./scenes/models/saved_points {
+  Day, Mate, ModelPoint, Person, SmallId, SortField, SortKey, Spot, sort_query,
+}
 
 with main
 
@@ -38,311 +35,6 @@ pub fn with_server_in(order: TextOrder, scene: fn()) {
 // The scenes expect text in the order of its bytes, so they fail if a reply leaves that to
 // Postgres.
 pub fn with_server(scene: fn()) { with_server_in(:english, scene) }
-
-// ## A plain model
-
-// These pixels at zoom 24 were worked out apart from the server, in Python. The first two are on
-// either side of a tile's corner.
-table Spot | latitude_e7: Int | longitude_e7: Int | x: Int        | y: Int {
-  corner   | 515_007_554      | -1_245_833        | 2_145_997_311 | 1_428_313_599
-  across   | 515_007_553      | -1_245_832        | 2_145_997_312 | 1_428_313_601
-  opera    | -338_567_844     | 1_512_152_967     | 3_951_552_409 | 2_577_203_959
-  pole     | 900_000_000      | 1_800_000_000     | 4_294_967_295 | 0
-}
-
-table Word | spelling: Str {
-  lower    | "pier"
-  upper    | "Wall"
-  accented | "été"
-}
-
-// They join in this order, which isn't that of their names' bytes.
-table Mate | spelling: Str {
-  ann      | "ann"
-  bo       | "bo"
-  zoe      | "Zoe"
-}
-
-// Two of them are enough where nothing is shared.
-table Person | mate: Mate {
-  ann        | :ann
-  bo         | :bo
-}
-
-// There are few of each value, so that steps often meet.
-type Day = Int where 1 <= it <= 3
-type SmallId = Int where 1 <= it <= 3
-type Words = List<Word> where it.size <= 3
-data Mark { spot: Spot, project: Word, day: Day, tags: Words }
-type Action = add(Person, Mark) | delete(Person, SmallId) | restart
-type Actions = List<Action> where it.size <= 12
-
-// A point that's been saved.
-data ModelPoint { owner: Mate, id: Int, spot: Spot, sent: Sent }
-
-fn ModelPoint.is_in(self, project: Word) -> Bool { @sent.project == project.spelling }
-
-fn ModelPoint.has_tag(self, tag: Word) -> Bool { @sent.tags.has(tag.spelling) }
-
-fn Mark.saved(self, owner: Mate, id: Int) -> ModelPoint {
-  ModelPoint { owner, id, spot: @spot, sent: @sent() }
-}
-
-fn Mark.sent(self) -> Sent {
-  Sent {
-    latitude_e7: @spot.latitude_e7,
-    longitude_e7: @spot.longitude_e7,
-    project: @project.spelling,
-    date: "2027-02-0{@day}",
-    tags: @tags.map(tag => Text(tag.spelling)),
-  }
-}
-
-data Listed is Json { id: Int, point: format.Flat<Sent> }
-
-const words_by_bytes: List<Word> = [:upper, :lower, :accented]
-
-// Returns what the server should send for a point that was saved from a Mark.
-fn ModelPoint.listed(self) -> Listed {
-  tags = words_by_bytes.filter(word => @has_tag(word)).map(word => Text(word.spelling))
-  Listed { id: @id, point: format.Flat(Sent { ..@sent, tags }) }
-}
-
-fn Spot.tile(self, zoom: Zoom) -> Text { "{zoom}/{@x >> (32 - zoom)}/{@y >> (32 - zoom)}" }
-
-fn expect_finds(surveyor: TestClient, path: Str, expected: [ModelPoint]) {
-  found = json.decode<SeenPage<Listed>>(surveyor.get(path).body).items
-  expect (path, found) == (path, expected.map(point => point.listed()))
-}
-
-// Returns what `tags_of` should for these points, with one tag on each page.
-fn tally(points: [ModelPoint]) -> Text {
-  var pages = List<Text>()
-  for word in words_by_bytes {
-    count = points.count(point => point.has_tag(word))
-    if count > 0 { pages.push("{word.spelling} ×{count}") }
-  }
-
-  pages.join(" | ")
-}
-
-fn expect_agreement(surveyor: TestClient, own: [ModelPoint], zoom: Zoom) {
-  expect_finds(surveyor, "/points", own)
-  expect tags_of(surveyor, "limit=1") == tally(own)
-  for spot in Spot.all {
-    inside = own.filter(point => point.spot.tile(zoom) == spot.tile(zoom))
-    expect_finds(surveyor, "/tiles/{spot.tile(zoom)}/points", inside)
-  }
-
-  for word in Word.all {
-    quoted = json.quote(word.spelling).percent_encode()
-    in_project = own.filter(point => point.is_in(word))
-    expect_finds(surveyor, "/points?filter=project%3D{quoted}", in_project)
-    tagged = own.filter(point => point.has_tag(word))
-    expect_finds(surveyor, "/points?filter=tags.name%3D{quoted}", tagged)
-  }
-
-  later = own.filter(point => point.sent.date >= "2027-02-02")
-  expect_finds(surveyor, "/points?filter=date%3E%3D2027-02-02", later)
-}
-
-test "the server agrees with a plain list of points" (actions: Actions, zoom: Zoom) {
-  set_time_limit(5m)
-  with_server(() => {
-    surveyors = [join("ann"), join("bo")]
-    var model = List<ModelPoint>(), saves = [0, 0]
-    for action in actions {
-      match action {
-        :add(owner, mark) => {
-          saves[Int(owner)] += 1
-          point = mark.saved(owner.mate, saves[Int(owner)])
-          expect json.decode<Listed>(post(surveyors[Int(owner)], mark.sent()).body)
-            == point.listed()
-          model.push(point)
-        }
-        :delete(owner, id) => {
-          at = model.find_where(point => point.owner == owner.mate and point.id == id)
-          status = surveyors[Int(owner)].delete("/points/{id}").status()
-          expect status == if at is none { 404 } else { 204 }
-          if at is some(found) { _ = model.remove(found) }
-        }
-        :restart => {
-          kill()
-          start([])
-        }
-      }
-    }
-
-    expect miscounted().is_empty()
-    for owner in Person.all {
-      expect_agreement(
-        surveyors[Int(owner)],
-        model.filter(point => point.owner == owner.mate),
-        zoom,
-      )
-    }
-  })
-}
-
-// ## A plain model of shares
-
-data Grant { giver: Mate, reader: Mate, project: Word }
-data TeamModel { points: List<ModelPoint> = [], grants: List<Grant> = [] }
-
-type TeamStep = give(Grant) | end(Mate, Grant) | end_given(Mate, SmallId) | delete(Mate, SmallId)
-type TeamSteps = List<TeamStep> where it.size <= 8
-
-// Each surveyor saves one of the three, so their ids always meet.
-type Rounds = List<[Mark; 3]> where 1 <= it.size <= 3
-
-table SortField | spelling: Str {
-  surveyor      | "surveyor"
-  id            | "id"
-  project       | "project"
-  date          | "date"
-  latitude      | "latitude_e7"
-  longitude     | "longitude_e7"
-  name          | "name"
-  tags          | "tags.name"
-  tagged_id     | "tags.point_id"
-}
-
-data SortKey { field: SortField, is_descending: Bool }
-type SortKeys = List<SortKey> where it.size <= 3
-
-fn sort_query(keys: [SortKey]) -> Text {
-  "sort="
-    + keys.map(key => (if key.is_descending { "-" } else { "" }) + key.field.spelling).join(",")
-}
-
-// A point with no tags sorts as the largest.
-fn ModelPoint.value(self, key: SortKey) -> (Int, Text) {
-  tags = @sent.tags.sorted()
-  match key.field {
-    :surveyor => (0, @owner.spelling)
-    :project => (0, @sent.project)
-    :name => (0, @sent.name)
-    :date => (0, @sent.date)
-    :latitude => (@sent.latitude_e7, "")
-    :longitude => (@sent.longitude_e7, "")
-    :tags | :tagged_id if tags.is_empty() => (1, "")
-    :id | :tagged_id => (0, @id.zero_pad(3))
-    :tags => (0, tags[if key.is_descending { tags.size - 1 } else { 0 }])
-  }
-}
-
-fn ModelPoint.is_before(self, other: ModelPoint, keys: [SortKey]) -> Bool {
-  for key in keys {
-    (own, others) = (@value(key), other.value(key))
-    if own != others { return (own < others) != key.is_descending }
-  }
-
-  (@owner.spelling, @id) < (other.owner.spelling, other.id)
-}
-
-fn TeamModel.may_read(self, reader: Mate, point: ModelPoint) -> Bool {
-  point.owner == reader
-    or @grants.any(
-      grant => grant.giver == point.owner and grant.reader == reader and point.is_in(grant.project)
-    )
-}
-
-fn TeamModel.end(edit self, caller: Mate, grant: Grant, clients: [TestClient]) {
-  may_end = @grants.has(grant) and (caller == grant.giver or caller == grant.reader)
-  reply =
-    end_share(clients[Int(caller)], grant.giver.name, grant.project.spelling, grant.reader.name)
-  expect reply.status() == if may_end { 204 } else { 404 }
-  if may_end { @grants.retain(other => other != grant) }
-}
-
-fn TeamModel.step(edit self, step: TeamStep, clients: [TestClient]) {
-  match step {
-    :give(grant) => {
-      reply = share(clients[Int(grant.giver)], grant.project.spelling, grant.reader.name)
-      expect reply.status() == if grant.giver == grant.reader { 400 } else { 201 }
-      if grant.giver != grant.reader { @grants.push_unique(grant) }
-    }
-    :end(caller, grant) => @end(caller, grant, clients)
-    :end_given(caller, nth) => if @grants.get(nth - 1) is some(grant) {
-      @end(caller, grant, clients)
-    }
-    :delete(caller, id) => {
-      _ = clients[Int(caller)].delete("/points/{id}")
-      @points.retain(point => point.owner != caller or point.id != id)
-    }
-  }
-}
-
-fn listing(points: [ModelPoint]) -> Text {
-  points.map(point => "{point.owner.spelling} {point.id}").join(", ")
-}
-
-fn TeamModel.expect_agreement(self, reader: Mate, client: TestClient, keys: [SortKey], zoom: Zoom) {
-  own_grants = @grants.filter(grant => grant.giver == reader or grant.reader == reader)
-  expect shares_of(client)
-    == own_grants
-      .map(grant => "{grant.giver.spelling} {grant.project.spelling} {grant.reader.spelling}")
-      .sorted()
-
-  for point in @points {
-    reply = client.get("/points/{point.id}?surveyor={point.owner.name}")
-    if @may_read(reader, point) {
-      expect json.decode<Listed>(reply.body) == point.listed()
-    } else {
-      expect reply.status() == 404
-    }
-  }
-
-  var readable = @points.filter(point => @may_read(reader, point))
-  expect tags_of(client, "scope=team&limit=1") == tally(readable)
-  expect tags_of(client, "limit=1") == tally(@points.filter(point => point.owner == reader))
-
-  readable.sort_with((first, second) => first.is_before(second, keys))
-  sort = sort_query(keys)
-  expect team_at(client, "/points", "{sort}&limit=1") == listing(readable)
-
-  for spot in Spot.all {
-    inside = readable.filter(point => point.spot.tile(zoom) == spot.tile(zoom))
-    expect team_at(client, "/tiles/{spot.tile(zoom)}/points", "{sort}&limit=3") == listing(inside)
-  }
-
-  for word in Word.all {
-    has_tag = "tags.name%3D{json.quote(word.spelling).percent_encode()}"
-    expect team_at(client, "/points", "{sort}&filter={has_tag}")
-      == listing(readable.filter(point => point.has_tag(word)))
-    expect team_at(client, "/tiles/0/0/0/points", "{sort}&filter=not+{has_tag}")
-      == listing(readable.filter(point => not point.has_tag(word)))
-  }
-}
-
-test "the server agrees with plain lists of points and shares" (
-  rounds: Rounds,
-  first: Word,
-  steps: TeamSteps,
-  keys: SortKeys,
-  zoom: Zoom,
-) {
-  set_time_limit(5m)
-  with_server(() => {
-    clients = Mate.all.map(mate => join(mate.spelling))
-    var model = TeamModel {}
-    for round, marks in rounds {
-      for owner in Mate.all {
-        mark = marks[Int(owner)]
-        _ = save(clients[Int(owner)], mark.sent())
-        model.points.push(mark.saved(owner, round + 1))
-      }
-    }
-
-    // These two make sure that something is shared, and that Bo's share doesn't pass Zoe's on.
-    model.step(:give(Grant { giver: :zoe, reader: :bo, project: rounds[0][2].project }), clients)
-    model.step(:give(Grant { giver: :bo, reader: :ann, project: first }), clients)
-    for step in steps { model.step(step, clients) }
-    for reader in Mate.all {
-      model.expect_agreement(reader, clients[Int(reader)], keys, zoom)
-    }
-  })
-}
 
 // ## A plain model of pages
 
