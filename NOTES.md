@@ -62,6 +62,7 @@ Searches:
   with no tags sorts as the largest.
 - `contains`, `starts_with` and `like` ignore the case of A to Z, and of no other letters. `=` is exact.
 - An empty `scope` gets 400.
+- A search may have 500 comparisons and sort keys together, or 499 in a tile's fetch in `mine`.
 - A search, a tile's fetch or a list of tags gets 504 after 10 s. Of those together, each copy of the
   server runs four at once for one surveyor, and 13 in all, which is three fewer than its connections
   to the database (SQL_POOL). Any more wait for up to 5 s, and then get 429 `busy`.

@@ -1,8 +1,8 @@
 // The order of a search, and its `next`.
 import codec
-import ./helpers/lists { ids_at, point_lists, team_at }
+import ./helpers/lists { ids_at, point_lists, tags_of, team_at }
 import ./helpers/requests { Sent, join, save, share }
-import ./helpers/samples { place_a, with_a_survey }
+import ./helpers/samples { place_a, with_a_survey, with_odd_spellings }
 import /src/main { TextOrder, with_server, with_server_in }
 
 with main
@@ -47,6 +47,43 @@ test "a next is refused if any of its sort's keys is reversed" {
         expect (other, di.get("{list}?sort={other}&limit=2&after={next}").status()) == (other, 400)
       }
     }
+  })
+}
+
+test "a next is taken with a repeated sort key, another filter, limit or zoom, or in a tile" {
+  with_server(() => {
+    (ann, bo) = with_odd_spellings()
+    for (reader, scope) in [(ann, "mine"), (bo, "team")] {
+      first = reader.get("/points?scope={scope}&sort=date&limit=1")
+      expect (first.int_at("items.size"), first.int_at("items.0.id")) == (1, 1)
+      for (path, ids) in [
+        ("/points?sort=date,date", "2 3 4"),
+        ("/points?sort=date&filter=tags.any()&limit=2&zoom=3", "2 4"),
+        ("/tiles/1/0/0/points?sort=date", "2 3"),
+      ] {
+        expect ids_at(reader, "{path}&scope={scope}", first.text_at("next")) == ids
+      }
+    }
+  })
+}
+
+test "each kind of next that an earlier release gave still goes on" {
+  by_date =
+    "eyJrZXlzIjpbeyJzb3J0IjoiLWRhdGUiLCJ2YWx1ZSI6eyJkYXRlIjoiMjAyNy0wMS0xMSJ9fSx7InNvcnQiOiIt"
+      + "aWQiLCJ2YWx1ZSI6eyJpbnQiOjR9fV19"
+  by_tag =
+    "eyJrZXlzIjpbeyJzb3J0IjoiZmlyc3RfdGFnIiwidmFsdWUiOnsidGV4dCI6IldBTEwifX0seyJzb3J0Ijoic3Vy"
+      + "dmV5b3JfYnl0ZXMiLCJ2YWx1ZSI6eyJ0ZXh0IjoiYW5uIn19LHsic29ydCI6ImlkIiwidmFsdWUiOnsiaW50Ijo0fX1dfQ"
+  of_tags = "eyJzY29wZSI6Im1pbmUiLCJsYXN0X3RhZyI6IldBTEwifQ"
+  of_shares = "g3x4h6u87GPB2PNDYW5uwdjzRlRoYW1lc8HY80JibxsGW3kwAA"
+  with_server(() => {
+    (ann, bo) = with_odd_spellings()
+    expect ids_at(ann, "/points?sort=-date", by_date) == "3 2 1"
+    expect ids_at(bo, "/points?scope=team&sort=tags.name", by_tag) == "1 2 3"
+    expect tags_of(ann, "", of_tags) == "Écluse ×1, écluse ×1"
+
+    _ = share(ann, "Wye", "bo")
+    expect ann.get("/shares?after={of_shares}").text_at("items.0.project") == "Wye"
   })
 }
 

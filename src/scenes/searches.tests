@@ -1,7 +1,7 @@
 // Searching one's points by a filter.
-import ./helpers/lists { names_at, point_lists, search_for }
+import ./helpers/lists { ids_at, names_at, point_lists, search_for }
 import ./helpers/requests { Sent, join, save }
-import ./helpers/samples { with_a_survey }
+import ./helpers/samples { with_a_survey, with_odd_spellings }
 import /src/main { TextOrder, with_server, with_server_in }
 
 with main
@@ -50,6 +50,24 @@ test "a search for several words finds a point by any one of them, and finds it 
           path = "{list}?scope={scope}&limit=2&filter={filter.percent_encode()}"
           expect (filter, names_at(ann, path)) == (filter, names)
         }
+      }
+    }
+  })
+}
+
+test "a search for a word ignores the case of A to Z alone, and only `like` has wildcards" {
+  with_server_in(each(TextOrder.all), () => {
+    (ann, bo) = with_odd_spellings()
+    for (reader, scope) in [(ann, "mine"), (bo, "team")] {
+      for (filter, ids) in [
+        (`name contains "É"`, "1"),
+        (`name contains "éT"`, "2"),
+        (`tags.name starts_with "éC" or tags.name contains "wall"`, "2 4"),
+        (`name contains "_"`, "3"),
+        (`name like "a_1"`, "3 4"),
+      ] {
+        path = "/points?scope={scope}&filter={filter.percent_encode()}"
+        expect (path, ids_at(reader, path)) == (path, ids)
       }
     }
   })
@@ -106,6 +124,42 @@ test "a search that makes no sense is refused" {
 
     for query in ["sort=surveyor_id", "limit=0", "after=nonsense"] {
       expect (query, ann.get("/points?{query}").status()) == (query, 400)
+    }
+  })
+}
+
+test "the server's own fields are refused as unknown ones are, before a bad next is" {
+  with_server(() => {
+    (ann, bo) = with_odd_spellings()
+    for (reader, scope) in [(ann, "mine"), (bo, "team")] {
+      for (query, field) in [
+        ("sort=nothing", "nothing"),
+        ("sort=surveyor_bytes", "surveyor_bytes"),
+        ("sort=project_bytes", "project_bytes"),
+        ("sort=last_tag", "last_tag"),
+        ("filter={`name_bytes = "x"`.percent_encode()}", "name_bytes"),
+        ("sort=nothing&after=nonsense", "nothing"),
+      ] {
+        reply = reader.get("/points?scope={scope}&{query}")
+        expect (reply.status(), reply.text_at("error")) == (400, "there's no field named {field}")
+      }
+    }
+  })
+}
+
+test "a filter may have 500 comparisons, or 499 in a tile of one's own points" {
+  with_server(() => {
+    ann = join("ann")
+    for (list, most) in [
+      ("/points?scope=mine", 500),
+      ("/points?scope=team", 500),
+      ("/tiles/0/0/0/points?scope=mine", 499),
+      ("/tiles/0/0/0/points?scope=team", 500),
+    ] {
+      for (count, status) in [(most, 200), (most + 1, 400)] {
+        reply = ann.get("{list}&filter={List.filled(count, "id%3E0").join("+and+")}")
+        expect (list, count, reply.status()) == (list, count, status)
+      }
     }
   })
 }

@@ -72,7 +72,9 @@ test "a share needs another surveyor, and a project that a point could have" {
     expect outcome(share(ann, "Thames", "nobody")) == "404 no_such_surveyor"
     expect refusal_of(share(ann, "Thames", "Ann")) == "400 with"
     for project in ["", "a".repeat(201), "a\0b"] {
-      expect refusal_of(share(ann, project, "bo")) == "400 project"
+      for reader in ["bo", "nobody"] {
+        expect refusal_of(share(ann, project, reader)) == "400 project"
+      }
     }
 
     expect shares_of(ann).is_empty()

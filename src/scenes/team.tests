@@ -2,7 +2,9 @@
 import server/scenarios { kill, start }
 import ./helpers/lists { names_at, shares_of, team_at, team_search }
 import ./helpers/requests { Sent, end_share, join, refusal_of, save, share }
-import ./helpers/samples { place_a, place_f, point_of_size, site_tile, with_a_site, with_a_survey }
+import ./helpers/samples {
+  place_a, place_f, point_of_size, site_tile, with_a_site, with_a_survey, with_odd_spellings,
+}
 import ./helpers/stored { miscounted, share_many, stored_points }
 import /src/main { with_server }
 
@@ -25,6 +27,30 @@ test "a shared point is found by its surveyor and its id, until the share ends" 
 
     _ = end_share(ann, "ann", "Thames", "bo")
     expect bo.get("/points/1?surveyor=ann").status() == 404
+  })
+}
+
+test "a surveyor named null is like any other, and doesn't stand for the caller" {
+  with_server(() => {
+    (_, bo) = with_odd_spellings()
+    expect bo.get("/points/1?surveyor=null").status() == 404
+
+    giver = join("null")
+    _ = (save(giver, Sent { name: "hers" }), share(giver, "Thames", "bo"))
+    found = bo.get("/points/1?surveyor=null")
+    expect (found.status(), found.json_at("surveyor"), found.text_at("name"))
+      == (200, `"null"`, "hers")
+  })
+}
+
+test "a team's search places its points at the zoom that's asked for" {
+  with_server(() => {
+    (_, bo) = with_odd_spellings()
+    page = bo.get("/points?scope=team&zoom=0&filter=id%3D4")
+    expect page.int_at("items.size") == 1
+    expect (page.text_at("items.0.surveyor"), page.int_at("items.0.id")) == ("ann", 4)
+    expect page.json_at("items.0.placement")
+      == `{"zoom":0,"pixel":{"x":127,"y":128},"tile":{"x":0,"y":0},"offset":{"x":127,"y":128}}`
   })
 }
 

@@ -1,6 +1,6 @@
 // The points and the surveyors that tests on several subjects begin with.
 import server/scenarios { TestClient }
-import ./requests { Sent, join, save }
+import ./requests { Sent, join, save, share }
 
 pub const day = 24h
 pub const thames = Sent { date: "2027-01-08", tags: ["bridge", "arch"] }
@@ -46,4 +46,20 @@ pub fn with_a_site() -> (TestClient, TestClient, TestClient) {
   _ = save(bo, Sent { ..place_b, tags: ["kerb"] })
   _ = save(bo, place_f)
   (ann, bo, cy)
+}
+
+// Returns Ann, and Bo, who has no points and is given all of hers.
+pub fn with_odd_spellings() -> (TestClient, TestClient) {
+  (ann, bo) = (join("ann"), join("bo"))
+  for point in [
+    Sent { name: "Été", tags: ["Écluse"], date: "2027-01-08" },
+    Sent { name: "été", tags: ["écluse"], date: "2027-01-09" },
+    Sent { name: "A_1", date: "2027-01-10" },
+    Sent { name: "ab1", tags: ["WALL"], date: "2027-01-11", latitude_e7: -1, longitude_e7: -1 },
+  ] {
+    _ = save(ann, point)
+  }
+
+  _ = share(ann, "Thames", "bo")
+  (ann, bo)
 }
