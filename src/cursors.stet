@@ -2,11 +2,10 @@
 //
 // server/db_query's doesn't know which way each key goes. It also leaves out keys of over 1,000
 // bytes and looks the point up again, which fails once that's deleted or its share has ended.
-import codec
-import error
 import filters { Filter, Sort }
 import json { Json }
 import time { Date }
+import ./paging
 
 pub type Value = null | int(Int) | text(Text) | date(Date)
 
@@ -15,21 +14,20 @@ pub data Key is Json { sort: Text, value: Value }
 
 // Older builds sent a bare list of keys. That has to be refused, since its page may have been in
 // the database's order for text.
-data Cursor is Json { keys: List<Key> }
+data SearchCursor is Json { keys: List<Key> }
 
 // The fields in `order` have to pick out one point together. `value_of` gives the last point's.
 pub fn next(order: [Sort], value_of: fn(Str) -> Value) -> Text {
   keys = without_repeats(order)
     .map(sort => Key { sort: spelling(sort), value: value_of(field_of(sort)) })
-  codec.base64_url(json.encode(Cursor { keys }))
+  paging.encode_next(SearchCursor { keys })
 }
 
 // Fails with 400 unless the `next` was made for this order. Only a team's order has a `surveyor`,
 // so that tells the scopes apart too.
 pub fn keys_in(cursor: Str, order: [Sort]) -> List<Key> {
-  keys = json.try_decode<Cursor>(codec.from_base64(cursor)?.utf8() else "")?.keys else []
-  if keys.map(key => key.sort) != without_repeats(order).map(spelling) { fail refusal() }
-  keys
+  sorts = without_repeats(order).map(spelling)
+  paging.decode_next<SearchCursor>(cursor, found => found.keys.map(key => key.sort) == sorts).keys
 }
 
 // Passes the points that come after the one with these keys.
@@ -53,11 +51,6 @@ pub fn points_from(key: Key, sort: Sort) -> Filter {
     if sort.descending { :at_most } else { :at_least },
     key.value.for_filter(),
   )
-}
-
-// This is worded as the library's is.
-pub fn refusal() -> error.Error {
-  error.bad_request("after has to be the value of next from an earlier page in this order")
 }
 
 // Returns the tests that a point ties with `last`, and that it comes after it. A null sorts as the

@@ -6,11 +6,11 @@ import filters { Filter }
 import settings
 import server/db { Page, Tx }
 import server/http { Request }
-import server/owned
 import server/slots
 import server/verbs { Verbs }
 import ./access { Surveyor }
 import ./pages
+import ./paging { Paging }
 import ./parameters
 import ./points { Point, View }
 import ./projection { Latitude, Longitude, WorldPixel }
@@ -27,9 +27,6 @@ pub fn add_routes(edit router: http.Router<Text>) {
   })
 }
 
-// Reads a list's `after` and `limit` from the query string.
-pub type Paging = owned.Wanted<1_000>
-
 // `team` has the points that are shared with the caller, as well as their own.
 pub type Scope = mine | team
 
@@ -40,10 +37,10 @@ fn list_points(
   request: Request,
   search: Search,
   view: View,
-  paging: Paging,
+  wanted: Paging,
 ) -> Page<Point> {
   parameters.allow_only(request, ["filter", "sort", "limit", "after", "scope", "zoom"])
-  read_page(surveyor, filters.everything(), search.to_filter(), search, paging, view.zoom)
+  read_page(surveyor, filters.everything(), search.to_filter(), search, wanted, view.zoom)
 }
 
 fn list_tile(
@@ -53,7 +50,7 @@ fn list_tile(
   x: Int,
   y: Int,
   search: Search,
-  paging: Paging,
+  wanted: Paging,
 ) -> Page<Point> {
   // The search is limited to the tile that the path names.
   claim before pages.read_page(_, _, _, area, _, _, _, _) { passes_just_tile(area, zoom, x, y) }
@@ -70,7 +67,7 @@ fn list_tile(
     search.to_filter()
   }
 
-  read_page(surveyor, is_in(tile), filter, search, paging, zoom)
+  read_page(surveyor, is_in(tile), filter, search, wanted, zoom)
 }
 
 fn read_page(
@@ -78,12 +75,12 @@ fn read_page(
   area: Filter,
   filter: Filter,
   search: Search,
-  paging: Paging,
+  wanted: Paging,
   zoom: Zoom?,
 ) -> Page<Point> {
   sort = filters.parse_sort(search.sort)
   in_turn(
-    tx => pages.read_page(reader, edit tx, search.scope, area, filter, sort, paging.page(), zoom)
+    tx => pages.read_page(reader, edit tx, search.scope, area, filter, sort, wanted.page(), zoom)
   )
 }
 

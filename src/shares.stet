@@ -5,12 +5,12 @@ import sql { Row }
 import server/db { Page, Tx }
 import server/http { CallKey, Created, Request }
 import server/members { Member }
-import server/owned
 import server/row
 import server/row_ids
 import server/verbs { Verbs }
 import ./access { Surveyor }
 import ./accounts
+import ./paging { Paging }
 import ./parameters
 import ./points { ProjectName }
 
@@ -100,12 +100,7 @@ fn end_share(surveyor: Surveyor, edit tx: Tx, share: ShareKey) {
     """)
 }
 
-fn list_shares(
-  surveyor: Surveyor,
-  edit tx: Tx,
-  request: Request,
-  paging: owned.Wanted<1_000>,
-) -> Page<Share> {
+fn list_shares(surveyor: Surveyor, edit tx: Tx, request: Request, wanted: Paging) -> Page<Share> {
   parameters.allow_only(request, ["limit", "after"])
   shares: sql.Rows<Share> = """
     select giver.name collate "C" as giver, reader.name collate "C" as reader,
@@ -114,5 +109,5 @@ fn list_shares(
       join {access.names()} giver on giver.id = giver_id
       join {access.names()} reader on reader.id = reader_id
     """
-  tx.page<Share>(shares, "giver, project, reader", paging.page())
+  tx.page<Share>(shares, "giver, project, reader", wanted.page())
 }

@@ -1,15 +1,14 @@
 // Listing the tags that are in use, with how many points have each.
 //
 // They're counted for each page, since keeping the counts would slow every save and delete.
-import codec
 import json { Json }
 import sql { Row }
 import server/db { Page, PageRequest, Tx }
 import server/http { Request }
 import ./access { Surveyor }
-import ./cursors
+import ./paging { Paging }
 import ./parameters
-import ./search { Paging, Scope }
+import ./search { Scope }
 import ./team_search
 
 pub data Listing is http.Query { scope: Scope = :mine }
@@ -18,40 +17,33 @@ pub data TagCount is Json { name: Text, count: Int }
 pub TagCount is Row
 
 // What a `next` holds. As in a search, it's only for the scope that it came from.
-data Cursor is Json { scope: Text, last_tag: Text }
+data TagCursor is Json { scope: Text, last_tag: Text }
 
 pub fn list_tags(
   surveyor: Surveyor,
   request: Request,
   listing: Listing,
-  paging: Paging,
+  wanted: Paging,
 ) -> Page<TagCount> {
   parameters.allow_only(request, ["limit", "after", "scope"])
-  (scope, wanted) = (listing.scope, paging.page())
-  after = match wanted.after {
-    some(next) => last_tag_of(next, scope)
+  (scope, asked) = (listing.scope, wanted.page())
+  after = match asked.after {
+    some(next) => paging.decode_next<TagCursor>(next, cursor => cursor.scope == scope.name).last_tag
     none => ""  // No tag is empty.
   }
 
   page = search.in_turn(tx => {
     tune_planner(edit tx)
-    counts = first_tags(surveyor, shared_blocks(surveyor, edit tx, scope), after, wanted.limit)
-    tx.page<TagCount>(counts, "name", PageRequest { limit: wanted.limit })
+    counts = first_tags(surveyor, shared_blocks(surveyor, edit tx, scope), after, asked.limit)
+    tx.page<TagCount>(counts, "name", PageRequest { limit: asked.limit })
   })
 
-  next = page.next.map(_ => next_after(page.items[page.items.size - 1].name, scope))
+  next = page.next.map(_ => {
+    last_tag = page.items[page.items.size - 1].name
+    paging.encode_next(TagCursor { scope: scope.name, last_tag })
+  })
+
   Page { items: page.items, next }
-}
-
-fn next_after(last_tag: Str, scope: Scope) -> Text {
-  codec.base64_url(json.encode(Cursor { scope: scope.name, last_tag }))
-}
-
-fn last_tag_of(next: Str, scope: Scope) -> Text {
-  match json.try_decode<Cursor>(codec.from_base64(next)?.utf8() else "") {
-    some(cursor) if cursor.scope == scope.name => cursor.last_tag
-    else => fail cursors.refusal()
-  }
 }
 
 // Postgres has to group by hashing. A sort would write all of the tags to disk.
