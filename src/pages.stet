@@ -6,7 +6,8 @@ import server/db_query { Query }
 import ./access { Surveyor, TeamPoint, TeamTag }
 import ./cursors
 import ./points { Point }
-import ./search { Scope }
+import ./scopes { Scope }
+import ./search
 import ./tag_tests
 import ./team { Found }
 import ./team_search

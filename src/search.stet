@@ -14,6 +14,7 @@ import ./paging { Paging }
 import ./parameters
 import ./points { Point, View }
 import ./projection { Latitude, Longitude, WorldPixel }
+import ./scopes { Scope }
 import ./tags
 import ./team
 import ./tiles { Pair, Tile, Zoom }
@@ -26,9 +27,6 @@ pub fn add_routes(edit router: http.Router<Text>) {
     group.read("GET /tags", tags.list_tags)
   })
 }
-
-// `team` has the points that are shared with the caller, as well as their own.
-pub type Scope = mine | team
 
 data Search is http.Query { filter: Text = "", sort: Text = "", scope: Scope = :mine }
 

@@ -8,7 +8,8 @@ import server/http { Request }
 import ./access { Surveyor }
 import ./paging { Paging }
 import ./parameters
-import ./search { Scope }
+import ./scopes { Given, Scope }
+import ./search
 import ./team_search
 
 pub data Listing is http.Query { scope: Scope = :mine }
@@ -61,16 +62,11 @@ fn tune_planner(edit tx: Tx) {
 data Block is Row { giver_id: Text, first_id: Int, last_id: Int, bits: Int }
 
 fn shared_blocks(reader: Surveyor, edit tx: Tx, scope: Scope) -> sql.Rows<Block> {
-  (owners, projects) = match scope {
-    :mine => (List<Text>(), List<Text>())
-    :team => team_search.given_to(reader, edit tx)
-  }
-
-  givers = owners.filter(owner => owner != reader.id)
+  given = if scope is :team { scopes.given_to(reader, edit tx) } else { Given {} }
   """
     select surveyor_id as giver_id, min(id) as first_id, max(id) as last_id,
       bit_or(1::bigint << (id % 64)::int) as bits
-    from {team_search.searched_points(reader, givers, projects)} point
+    from {scopes.points_of(reader, given.givers, given.projects)} point
     group by surveyor_id, id / 64
     """
 }

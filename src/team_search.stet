@@ -7,11 +7,13 @@ import sql
 import server/db { Tx }
 import ./access { Surveyor }
 import ./pages { Rows, Searched }
+import ./scopes
 
 pub fn rows(reader: Surveyor, edit tx: Tx) -> Rows {
   tune_planner(edit tx)
-  (owners, projects) = given_to(reader, edit tx)
-  points = searched_points(reader, owners, projects)
+  given = scopes.given_to(reader, edit tx)
+  owners = given.givers + [reader.id]
+  points = searched_points(reader, owners, given.projects)
   Rows { scope: :team, owners, points, tags: access.team_tags(reader) }
 }
 
@@ -48,36 +50,19 @@ pub fn with_own_tags(filter: Filter) -> Filter {
   }
 }
 
-// A longer list of projects isn't worth sending with every query.
-const max_listed = 1_000
-
-// Returns the ids of those whose points the reader may have, and the projects that they've shared.
-pub fn given_to(reader: Surveyor, edit tx: Tx) -> (List<Text>, List<Text>) {
-  given = access.own_shares(reader).read_only().where("reader_id = {reader.id}")
-  givers = tx.all<Text>("select distinct giver_id from {given}")
-  (
-    givers + [reader.id],
-    tx.all<Text>("select distinct project from {given} limit {max_listed + 1}"),
-  )
-}
-
 // Postgres may not have sampled a teammate's points yet, so this has no join that it could plan
 // badly. It drops the one with the tags unless the search is sorted by them.
-pub fn searched_points(reader: Surveyor, owners: [Text], projects: [Text]) -> sql.Rows<Searched> {
-  // The `where` leaves nothing out. It lets Postgres use its indexes to skip other points.
+fn searched_points(reader: Surveyor, owners: [Text], projects: [Text]) -> sql.Rows<Searched> {
   """
     select point.*, tags.*,
       (select jsonb_object_agg(id, name) from {access.names()} owner where id = any({owners}))
         ->> point.surveyor_id as surveyor
-    from {access.team_points(reader)} point
+    from {scopes.points_of(reader, owners, projects)} point
       left join lateral (
         select min(tag.name collate "C") as first_tag, max(tag.name collate "C") as last_tag,
           min(tag.point_id) as id_if_tagged
         from {access.team_tags(reader)} tag
         where tag.surveyor_id = point.surveyor_id and tag.point_id = point.id) tags on true
-    where point.surveyor_id = any({owners})
-      and (point.surveyor_id = {reader.id} or point.project collate ucs_basic = any({projects})
-        or {projects.size > max_listed})
     """
 }
 
