@@ -5,6 +5,7 @@ import server/db { Page, PageRequest, Tx }
 import server/db_query { Query }
 import ./access { Surveyor, TeamPoint, TeamTag }
 import ./cursors
+import ./planner
 import ./points { Point }
 import ./scopes { Scope }
 import ./search
@@ -26,6 +27,7 @@ pub fn read_page(
 ) -> Page<Point> {
   claim before table_for(_, given, _, _) { search.passes_same_pixels(given, area) }
 
+  planner.set_up_search(edit tx, scope)
   var rows = match scope {
     :mine => own_rows(reader)
     :team => team_search.rows(reader, edit tx)

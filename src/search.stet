@@ -109,21 +109,8 @@ const max_wait = 5s
 pub inline fn in_turn<T>(read: fn(edit Tx) -> Page<T> fails error.Error) -> Page<T> {
   max_running = settings.Given<Capacity>.get().searches
   slots.run_when_free("searches", () => max_running, max_wait, max_per_surveyor, () => {
-    db.snapshot(tx => {
-      distrust_estimates(edit tx)
-      read(edit tx)
-    })
+    db.snapshot(tx => read(edit tx))
   }) else fail error.new(429, code: "busy")
-}
-
-// Postgres guesses how many rows there are from its last sample, which hasn't seen the latest
-// upload. If it guesses one, it compares every point with every tag, so rule out that kind of join.
-// And don't let it reuse a plan that was made for another surveyor's points.
-fn distrust_estimates(edit tx: Tx) {
-  _ = tx.one<Text>("""
-    select set_config('enable_nestloop', 'off', true)
-      || set_config('plan_cache_mode', 'force_custom_plan', true)
-    """)
 }
 
 fn Search.to_filter(self) -> Filter {

@@ -8,9 +8,9 @@ import server/http { Request }
 import ./access { Surveyor }
 import ./paging { Paging }
 import ./parameters
+import ./planner
 import ./scopes { Given, Scope }
 import ./search
-import ./team_search
 
 pub data Listing is http.Query { scope: Scope = :mine }
 
@@ -34,7 +34,7 @@ pub fn list_tags(
   }
 
   page = search.in_turn(tx => {
-    tune_planner(edit tx)
+    planner.set_up_tag_list(edit tx)
     counts = first_tags(surveyor, shared_blocks(surveyor, edit tx, scope), after, asked.limit)
     tx.page<TagCount>(counts, "name", PageRequest { limit: asked.limit })
   })
@@ -45,15 +45,6 @@ pub fn list_tags(
   })
 
   Page { items: page.items, next }
-}
-
-// Postgres has to group by hashing. A sort would write all of the tags to disk.
-fn tune_planner(edit tx: Tx) {
-  team_search.tune_planner(edit tx)
-  _ = tx.one<Text>("""
-    select set_config('enable_sort', 'off', true)
-      || set_config('enable_incremental_sort', 'off', true)
-    """)
 }
 
 // The shared points among 64 ids of one giver's, with bit `id % 64` set for each. Their tags are

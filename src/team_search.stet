@@ -10,23 +10,10 @@ import ./pages { Rows, Searched }
 import ./scopes
 
 pub fn rows(reader: Surveyor, edit tx: Tx) -> Rows {
-  tune_planner(edit tx)
   given = scopes.given_to(reader, edit tx)
   owners = given.givers + [reader.id]
   points = searched_points(reader, owners, given.projects)
   Rows { scope: :team, owners, points, tags: access.team_tags(reader) }
-}
-
-// - If Postgres guesses that there are few points, a merge join may match them with tags by their
-//   owner alone, and then compare every pair. A hash join uses the id too.
-// - It reads the reader's shares again for every point, unless it has room to hash them.
-// - These queries look costly enough to compile, which takes longer than it saves.
-pub fn tune_planner(edit tx: Tx) {
-  _ = tx.one<Text>("""
-    select set_config('enable_mergejoin', 'off', true)
-      || set_config('hash_mem_multiplier', '8', true)
-      || set_config('jit', 'off', true)
-    """)
 }
 
 // Adds to each test of a point's tags that the tag has the same owner as the point.
