@@ -19,6 +19,8 @@ import ./quota
 import ./retries
 import ./search
 import ./shares
+import ./tags
+import ./turns
 
 // Only these write to the database. A new writer of points has to store the right pixel too.
 claim never uses Db.write except [
@@ -39,6 +41,7 @@ fn add_routes(edit router: http.Router<Text>) {
   accounts.add_routes(edit router)
   points.add_routes(edit router)
   search.add_routes(edit router)
+  tags.add_routes(edit router)
   shares.add_routes(edit router)
   router.staff_background(retries.clear_free_keys)
   router.health("/healthz", () => true)
@@ -65,7 +68,7 @@ fn main() {
 
   // The cores share one count of the searches that are running.
   with slots.Slots = slots.SlotTable.new(),
-      settings.Given = settings.give(search.capacity(connections)),
+      settings.Given = settings.give(turns.capacity(connections)),
       settings.Given = settings.give(joining) {
     cores.each(config.core_count(port), _ => {
       with Db = opened, session.Sessions = session_sql.in_db() {

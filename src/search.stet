@@ -3,10 +3,8 @@
 //     project = "Thames" and date >= 2027-01-01 and tags.name = "bridge"
 import error
 import filters { Filter }
-import settings
-import server/db { Page, Tx }
+import server/db { Page }
 import server/http { Request }
-import server/slots
 import server/verbs { Verbs }
 import ./access { Surveyor }
 import ./pages
@@ -15,16 +13,14 @@ import ./parameters
 import ./points { Point, View }
 import ./projection { Latitude, Longitude, WorldPixel }
 import ./scopes { Scope }
-import ./tags
 import ./team
 import ./tiles { Pair, Tile, Zoom }
+import ./turns
 
 pub fn add_routes(edit router: http.Router<Text>) {
-  // A short filter can still read all of a surveyor's points, many times over.
-  router.with(http.Options { time_limit: 10s }, group => {
+  router.with(http.Options { time_limit: turns.time_limit }, group => {
     group.read("GET /points", list_points)
     group.read("GET /tiles/:zoom/:x/:y/points", list_tile)
-    group.read("GET /tags", tags.list_tags)
   })
 }
 
@@ -77,7 +73,7 @@ fn read_page(
   zoom: Zoom?,
 ) -> Page<Point> {
   sort = filters.parse_sort(search.sort)
-  in_turn(
+  turns.in_turn(
     tx => pages.read_page(reader, edit tx, search.scope, area, filter, sort, wanted.page(), zoom)
   )
 }
@@ -93,24 +89,6 @@ fn is_in(tile: Tile) -> Filter {
     filters.compare("world_y", :at_least, :int(bounds.north)),
     filters.compare("world_y", :at_most, :int(bounds.south)),
   ])
-}
-
-// How many searches may run at once, for all surveyors together.
-pub data Capacity { searches: Int }
-
-// A search holds a connection to the database for a transaction, and the pool keeps two that can't
-// be used for those. This leaves one more, so that searches can't stop anyone from saving.
-pub fn capacity(connections: Size) -> Capacity { Capacity { searches: max(connections - 3, 1) } }
-
-// One surveyor runs only a few of them. The rest wait without a connection.
-const max_per_surveyor = 4
-const max_wait = 5s
-
-pub inline fn in_turn<T>(read: fn(edit Tx) -> Page<T> fails error.Error) -> Page<T> {
-  max_running = settings.Given<Capacity>.get().searches
-  slots.run_when_free("searches", () => max_running, max_wait, max_per_surveyor, () => {
-    db.snapshot(tx => read(edit tx))
-  }) else fail error.new(429, code: "busy")
 }
 
 fn Search.to_filter(self) -> Filter {

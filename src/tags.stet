@@ -5,22 +5,29 @@ import json { Json }
 import sql { Row }
 import server/db { Page, PageRequest, Tx }
 import server/http { Request }
+import server/verbs { Verbs }
 import ./access { Surveyor }
 import ./paging { Paging }
 import ./parameters
 import ./planner
 import ./scopes { Given, Scope }
-import ./search
+import ./turns
 
-pub data Listing is http.Query { scope: Scope = :mine }
+pub fn add_routes(edit router: http.Router<Text>) {
+  router.with(http.Options { time_limit: turns.time_limit }, group => {
+    group.read("GET /tags", list_tags)
+  })
+}
 
-pub data TagCount is Json { name: Text, count: Int }
-pub TagCount is Row
+data Listing is http.Query { scope: Scope = :mine }
+
+data TagCount is Json { name: Text, count: Int }
+TagCount is Row
 
 // What a `next` holds. As in a search, it's only for the scope that it came from.
 data TagCursor is Json { scope: Text, last_tag: Text }
 
-pub fn list_tags(
+fn list_tags(
   surveyor: Surveyor,
   request: Request,
   listing: Listing,
@@ -33,7 +40,7 @@ pub fn list_tags(
     none => ""  // No tag is empty.
   }
 
-  page = search.in_turn(tx => {
+  page = turns.in_turn(tx => {
     planner.set_up_tag_list(edit tx)
     counts = first_tags(surveyor, shared_blocks(surveyor, edit tx, scope), after, asked.limit)
     tx.page<TagCount>(counts, "name", PageRequest { limit: asked.limit })
