@@ -6,11 +6,10 @@ import server/db_query { Query }
 import ./access { Surveyor, TeamPoint, TeamTag }
 import ./cursors
 import ./planner
-import ./points { Point }
+import ./points { Found, Point }
 import ./scopes { Scope }
 import ./search
 import ./tag_tests
-import ./team { Found }
 import ./team_search
 import ./tiles { Zoom }
 
@@ -54,15 +53,7 @@ pub fn read_page(
 
   query = to_query(rows, area, planned, order)
   page = query.page_in<Found>(edit tx, PageRequest { limit: wanted.limit })
-  items = match scope {
-    :mine => {
-      var own = page.items.map(found => found.point)
-      points.fill_in(reader, edit tx, edit own, zoom)
-      own
-    }
-    :team => team.fill_in(reader, edit tx, page.items, zoom)
-  }
-
+  items = points.fill_in(reader, edit tx, scope, page.items, zoom)
   next = page.next.map(_ => cursors.next(order, field => value_of(items[items.size - 1], field)))
   Page { items, next }
 }
@@ -210,7 +201,7 @@ fn index_range(last: [cursors.Key]) -> sql.Where<Searched>? {
 // A point, with all that it can be sorted by. Its first and last tags have to be collated by bytes.
 pub data Searched is Row {
   point: TeamPoint,
-  surveyor: Text,
+  surveyor: Text?,  // Its owner's name, which a reply has only in `team`.
   first_tag: Text?,
   last_tag: Text?,
   id_if_tagged: Int?,
@@ -224,13 +215,13 @@ pub data Rows {
   tags: sql.Rows<TeamTag>,
 }
 
-// Postgres drops the join unless the search is sorted by tags. Nothing reads this `surveyor`.
+// Postgres drops the join unless the search is sorted by tags.
 fn own_rows(surveyor: Surveyor) -> Rows {
   Rows {
     scope: :mine,
     owners: [surveyor.id],
     points: """
-      select point.*, first_tag, last_tag, id_if_tagged, '' as surveyor
+      select point.*, first_tag, last_tag, id_if_tagged, null::text as surveyor
       from {access.own_points(surveyor)} point
         left join (
           select min(name collate "C") as first_tag, max(name collate "C") as last_tag,
@@ -250,7 +241,7 @@ fn to_query(rows: Rows, area: Filter, filter: Filter, order: [Sort] = []) -> Que
 
 data Sortable is Row {
   point: Searched,
-  surveyor_bytes: Text,
+  surveyor_bytes: Text?,
   project_bytes: Text,
   name_bytes: Text,
 }

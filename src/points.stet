@@ -7,11 +7,12 @@ import server/db { Tx }
 import server/http { Created, Request, Response }
 import server/verbs { Verbs }
 import ./access { Surveyor }
+import ./accounts
 import ./parameters
 import ./projection { Latitude, Longitude, WorldPixel }
 import ./quota
 import ./retries
-import ./team
+import ./scopes { Scope }
 import ./tiles { Placement, Zoom }
 
 pub fn add_routes(edit router: http.Router<Text>) {
@@ -49,6 +50,10 @@ pub data Point is Json {
 
 // The skipped fields aren't in a point's row, and are filled in afterward.
 pub Point is Row { skip surveyor, tags, placement }
+
+// A point's row, with its owner's id, and their name if the reply is to have it. Each surveyor has
+// their own ids, so it takes an owner and an id to pick out one of a team's points.
+pub data Found is Row { surveyor_id: Text, surveyor: Text?, point: Point }
 
 data Tag is Row { point_id: Int, name: Text }
 
@@ -136,12 +141,29 @@ Whose is http.Query { null_is_none = false }
 // Without a `surveyor`, an id names one of the caller's own points.
 fn show_point(surveyor: Surveyor, request: Request, id: Int, whose: Whose, view: View) -> Point {
   parameters.allow_only(request, ["zoom", "surveyor"])
-  if whose.surveyor is some(name) { return team.find(surveyor, name, id, view.zoom) }
+  match whose.surveyor {
+    some(name) => find_in_team(surveyor, name, id, view.zoom)
+    none => find_own(surveyor, id, view.zoom)
+  }
+}
 
+fn find_own(surveyor: Surveyor, id: Int, zoom: Zoom?) -> Point {
   db.snapshot(tx => {
-    var found = [error.found(tx.find<Point>(access.own_points(surveyor), id))]
-    fill_in(surveyor, edit tx, edit found, view.zoom)
-    found[0]
+    point = error.found(tx.find<Point>(access.own_points(surveyor), id))
+    found = Found { surveyor_id: surveyor.id, surveyor: none, point }
+    fill_in(surveyor, edit tx, :mine, [found], zoom)[0]
+  })
+}
+
+// A private point, a missing one and an unknown name all fail with the same 404.
+fn find_in_team(reader: Surveyor, owner_name: Str, id: Int, zoom: Zoom?) -> Point {
+  owner = error.found(accounts.named(owner_name))
+  db.snapshot(tx => {
+    point = error.found(tx.one<Point>("""
+      select * from {access.team_points(reader)} where surveyor_id = {owner.id} and id = {id}
+      """))
+    found = Found { surveyor_id: owner.id, surveyor: owner.name, point }
+    fill_in(reader, edit tx, :team, [found], zoom)[0]
   })
 }
 
@@ -151,27 +173,66 @@ fn delete_point(surveyor: Surveyor, edit tx: Tx, request: Request, id: Int) {
   tx.must_change("delete from {access.own_points(surveyor)} where id = {id}")
 }
 
-// Adds the tags and placements of points that were read from their rows, with one statement.
-pub fn fill_in(surveyor: Surveyor, edit tx: Tx, edit points: [Point], zoom: Zoom?) {
+// ## From rows to replies
+
+// Returns the points that were found in this scope, with their surveyors, tags and placements.
+pub fn fill_in(
+  reader: Surveyor,
+  edit tx: Tx,
+  scope: Scope,
+  rows: [Found],
+  zoom: Zoom?,
+) -> List<Point> {
   // Each point keeps its coordinates, and gets the placement for them at the zoom that's asked for.
   claim if succeeds {
-    points.size == (old points).size
-      and every at in 0..points.size { is_placed(points[at], (old points)[at], zoom) }
+    result.size == rows.size
+      and every at in 0..rows.size { is_placed(result[at], rows[at].point, zoom) }
   }
 
-  ids = points.map(point => point.id)
+  tags = match scope {
+    :mine => own_tags_of(reader, edit tx, rows)
+    :team => team_tags_of(reader, edit tx, rows)
+  }
+
+  var filled = List<Point>()
+  for at, row in rows {
+    (latitude, longitude) = (row.point.latitude_e7, row.point.longitude_e7)
+    filled.push(Point {
+      ..row.point,
+      surveyor: row.surveyor,
+      tags: tags[at].names.sorted(),
+      placement: zoom.map(level => tiles.place(latitude, longitude, level)),
+    })
+  }
+
+  filled
+}
+
+data TagList is Row { names: List<Text> }
+
+// Returns a list for each row. One surveyor's tags can all be read by a single scan of an index.
+fn own_tags_of(surveyor: Surveyor, edit tx: Tx, rows: [Found]) -> List<TagList> {
+  ids = rows.map(row => row.point.id)
   tags = tx.all<Tag>("select * from {access.own_tags(surveyor)} where point_id = any({ids})")
 
   var names = Map<Int, List<Text>>()
   for tag in take tags { names.get_or_insert(tag.point_id, []).push(tag.name) }
-
-  for edit point in points {
-    point.tags = (names.swap_remove(point.id) else []).sorted()
-    point.placement = zoom.map(level => tiles.place(point.latitude_e7, point.longitude_e7, level))
-  }
+  ids.map(id => TagList { names: names.swap_remove(id) else [] })
 }
 
-pub spec fn is_placed(point: Point, stored: Point, zoom: Zoom?) -> Bool {
+// Returns a list for each row, which is looked up by its point's owner and id.
+fn team_tags_of(reader: Surveyor, edit tx: Tx, rows: [Found]) -> List<TagList> {
+  (owners, ids) = (rows.map(row => row.surveyor_id), rows.map(row => row.point.id))
+  tx.all<TagList>("""
+    select array(
+      select name from {access.team_tags(reader)}
+      where surveyor_id = wanted.owner and point_id = wanted.id) as names
+    from unnest({owners}::text[], {ids}::bigint[]) with ordinality wanted (owner, id, position)
+    order by position
+    """)
+}
+
+spec fn is_placed(point: Point, stored: Point, zoom: Zoom?) -> Bool {
   (latitude, longitude) = (stored.latitude_e7, stored.longitude_e7)
   point.latitude_e7 == latitude and point.longitude_e7 == longitude and match zoom {
     some(level) => point.placement == some(tiles.place(latitude, longitude, level))

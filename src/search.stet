@@ -13,7 +13,6 @@ import ./parameters
 import ./points { Point, View }
 import ./projection { Latitude, Longitude, WorldPixel }
 import ./scopes { Scope }
-import ./team
 import ./tiles { Pair, Tile, Zoom }
 import ./turns
 
@@ -50,8 +49,7 @@ fn list_tile(
   claim before pages.read_page(_, _, _, area, _, _, _, _) { passes_just_tile(area, zoom, x, y) }
 
   // Its points are placed at that tile's zoom.
-  claim before points.fill_in(_, _, _, level) { level == some(zoom) }
-  claim before team.fill_in(_, _, _, level) { level == some(zoom) }
+  claim before points.fill_in(_, _, _, _, level) { level == some(zoom) }
 
   parameters.allow_only(request, ["filter", "sort", "limit", "after", "scope"])
   tile = error.found(tiles.tile_at(zoom, x, y))
