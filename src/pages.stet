@@ -3,14 +3,14 @@ import filters { Filter, Sort }
 import sql { Row }
 import server/db { Page, PageRequest, Tx }
 import server/db_query { Query }
-import ./access { Surveyor, TeamPoint, TeamTag }
+import ./access { Surveyor }
 import ./cursors
 import ./planner
 import ./points { Found, Point }
 import ./scopes { Scope }
 import ./search
-import ./tag_tests
-import ./team_search
+import ./search_rows { Rows, Searched }
+import ./tag_filters
 import ./tiles { Zoom }
 
 // Whatever the filter says, this only finds points that the reader may read and that are in `area`.
@@ -27,10 +27,7 @@ pub fn read_page(
   claim before table_for(_, given, _, _) { search.passes_same_pixels(given, area) }
 
   planner.set_up_search(edit tx, scope)
-  var rows = match scope {
-    :mine => own_rows(reader)
-    :team => team_search.rows(reader, edit tx)
-  }
+  var rows = search_rows.in_scope(reader, edit tx, scope)
 
   // The search is rewritten below, with fields that a client may not name and terms that don't
   // count against the limits. So check it first, as it was sent.
@@ -43,13 +40,13 @@ pub fn read_page(
     none => filter
   }
 
-  var planned = if tag_tests.has_word_under_or(filter) {
+  var planned = if tag_filters.has_word_under_or(filter) {
     plan_words(edit tx, edit rows, area, left, order[0], wanted.limit)
   } else {
     plan_tags(edit tx, edit rows, area, left)
   }
 
-  if scope is :team { planned = team_search.with_own_tags(planned) }
+  if scope is :team { planned = tag_filters.with_own_tags(planned) }
 
   query = to_query(rows, area, planned, order)
   page = query.page_in<Found>(edit tx, PageRequest { limit: wanted.limit })
@@ -62,7 +59,7 @@ pub fn read_page(
 
 // Returns a filter that passes the same points, and is quicker to run.
 fn plan_tags(edit tx: Tx, edit rows: Rows, area: Filter, filter: Filter) -> Filter {
-  if rows.scope is :mine or not tag_tests.are_in(filter) { return filter }
+  if rows.scope is :mine or not tag_filters.are_in(filter) { return filter }
 
   // Postgres tests all of a team's points in the area before it sorts them. For a few, it's quicker
   // to look up each one's tags, and for many, to read all of their owners' tags once.
@@ -85,8 +82,8 @@ fn plan_words(
   first_key: Sort,
   limit: Int,
 ) -> Filter {
-  planned = search.point_by_point(tag_tests.merged(filter))
-  candidates = to_query(rows, area, tag_tests.left_out(filter))
+  planned = search.point_by_point(tag_filters.merged(filter))
+  candidates = to_query(rows, area, tag_filters.left_out(filter))
   if not is_crowded(candidates, edit tx) { return planned }
 
   // In an index's order it stops once the page is full, so see whether that's soon.
@@ -196,41 +193,7 @@ fn index_range(last: [cursors.Key]) -> sql.Where<Searched>? {
   }
 }
 
-// ## The rows
-
-// A point, with all that it can be sorted by. Its first and last tags have to be collated by bytes.
-pub data Searched is Row {
-  point: TeamPoint,
-  surveyor: Text?,  // Its owner's name, which a reply has only in `team`.
-  first_tag: Text?,
-  last_tag: Text?,
-  id_if_tagged: Int?,
-}
-
-// What a search reads. `owners` has the ids of those whose points may be among them.
-pub data Rows {
-  scope: Scope,
-  owners: List<Text>,
-  points: sql.Rows<Searched>,
-  tags: sql.Rows<TeamTag>,
-}
-
-// Postgres drops the join unless the search is sorted by tags.
-fn own_rows(surveyor: Surveyor) -> Rows {
-  Rows {
-    scope: :mine,
-    owners: [surveyor.id],
-    points: """
-      select point.*, first_tag, last_tag, id_if_tagged, null::text as surveyor
-      from {access.own_points(surveyor)} point
-        left join (
-          select min(name collate "C") as first_tag, max(name collate "C") as last_tag,
-            point_id as id_if_tagged
-          from {access.own_tags(surveyor)} group by point_id) tags on id_if_tagged = point.id
-      """,
-    tags: "select * from {access.own_tags(surveyor)}",
-  }
-}
+// ## The query
 
 fn to_query(rows: Rows, area: Filter, filter: Filter, order: [Sort] = []) -> Query {
   from rows

@@ -1,5 +1,5 @@
 // Looking at the ways that a filter tests a point's tags, and rewriting them.
-import filters { Filter }
+import filters { Filter, Name }
 
 pub fn are_in(filter: Filter) -> Bool { filter.paths()?.has(["tags"]) else true }
 
@@ -45,7 +45,7 @@ pub fn merged(filter: Filter) -> Filter {
   }
 }
 
-fn tags() -> filters.Name { filters.Name { text: "tags" } }
+fn tags() -> Name { Name { text: "tags" } }
 
 // Takes the brackets off an `or` that's one side of another.
 fn sides(filter: Filter) -> List<Filter> {
@@ -58,5 +58,48 @@ pub fn left_out(filter: Filter) -> Filter {
     :all_of(parts) => :all_of(parts.map(left_out))
     :any_of(parts) => :any_of(parts.map(left_out))
     else => if are_in(filter) { filters.everything() } else { filter }
+  }
+}
+
+// Adds to each test of a point's tags that the tag has the same owner as the point. A team's filter
+// needs this, since server/db_query joins two tables by one column, which is the point's id.
+pub fn with_own_tags(filter: Filter) -> Filter {
+  // Otherwise a search could find a point by the tags of a private one that has the same id.
+  claim checks_each_owner(result)
+
+  match filter {
+    :all_of(parts) => :all_of(parts.map(with_own_tags))
+    :any_of(parts) => :any_of(parts.map(with_own_tags))
+    :none_of(parts) => :none_of(parts.map(with_own_tags))
+    :exists(tags, test) => {
+      tag_owner = Name { text: "surveyor_id" }
+      point_owner = Name { text: "surveyor_id", levels_up: tags.levels_up + 1 }
+      :exists(tags, :all_of([
+        :compare(:field(tag_owner), :equal, :field(point_owner)),
+        with_own_tags(test),
+      ]))
+    }
+    :compare(_, _, _) | :one_of(_, _) | :is_null(_) => filter
+  }
+}
+
+// ## Proofs
+
+// Whether each test of related rows, however deep, needs them to have the owner of the row that
+// the relation starts from.
+spec fn checks_each_owner(filter: Filter) -> Bool {
+  match filter {
+    :all_of(parts) | :any_of(parts) | :none_of(parts) => {
+      every at in 0..parts.size { checks_each_owner(parts[at]) }
+    }
+    :exists(relation, :all_of([:compare(:field(inner), :equal, :field(outer)), test])) => {
+      inner.text == "surveyor_id"
+        and inner.levels_up == 0
+        and outer.text == "surveyor_id"
+        and outer.levels_up == relation.levels_up + 1
+        and checks_each_owner(test)
+    }
+    :exists(_, _) => false
+    :compare(_, _, _) | :one_of(_, _) | :is_null(_) => true
   }
 }
