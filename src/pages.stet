@@ -4,9 +4,11 @@ import sql { Row }
 import server/db { Page, PageRequest, Tx }
 import server/db_query { Query }
 import ./access { Surveyor }
+import ./areas
 import ./cursors
 import ./planner
 import ./points { Found, Point }
+import ./queries
 import ./scopes { Scope }
 import ./search
 import ./search_rows { Rows, Searched }
@@ -24,14 +26,11 @@ pub fn read_page(
   wanted: PageRequest,
   zoom: Zoom?,
 ) -> Page<Point> {
-  claim before table_for(_, given, _, _) { search.passes_same_pixels(given, area) }
+  claim before queries.table_for(_, given, _) { areas.passes_same_pixels(given, area) }
 
   planner.set_up_search(edit tx, scope)
   var rows = search_rows.in_scope(reader, edit tx, scope)
-
-  // The search is rewritten below, with fields that a client may not name and terms that don't
-  // count against the limits. So check it first, as it was sent.
-  _ = db_query.build("points", filter, sort, name => table_for(rows, area, true, name))
+  queries.check(rows, filter, sort)
 
   order = (sort + tie_breakers(scope, sort)).map(by_own_field)
   left = match wanted.after {
@@ -48,7 +47,7 @@ pub fn read_page(
 
   if scope is :team { planned = tag_filters.with_own_tags(planned) }
 
-  query = to_query(rows, area, planned, order)
+  query = queries.build(rows, area, planned, order)
   page = query.page_in<Found>(edit tx, PageRequest { limit: wanted.limit })
   items = points.fill_in(reader, edit tx, scope, page.items, zoom)
   next = page.next.map(_ => cursors.next(order, field => value_of(items[items.size - 1], field)))
@@ -63,7 +62,7 @@ fn plan_tags(edit tx: Tx, edit rows: Rows, area: Filter, filter: Filter) -> Filt
 
   // Postgres tests all of a team's points in the area before it sorts them. For a few, it's quicker
   // to look up each one's tags, and for many, to read all of their owners' tags once.
-  if not is_crowded(to_query(rows, area, filters.everything()), edit tx) {
+  if not is_crowded(queries.build(rows, area, filters.everything()), edit tx) {
     return search.point_by_point(filter)
   }
 
@@ -83,7 +82,7 @@ fn plan_words(
   limit: Int,
 ) -> Filter {
   planned = search.point_by_point(tag_filters.merged(filter))
-  candidates = to_query(rows, area, tag_filters.left_out(filter))
+  candidates = queries.build(rows, area, tag_filters.left_out(filter))
   if not is_crowded(candidates, edit tx) { return planned }
 
   // In an index's order it stops once the page is full, so see whether that's soon.
@@ -93,7 +92,7 @@ fn plan_words(
       points: "select * from {candidates.rows<Searched>()} order by {order} limit 100000",
     }
 
-    if has_more_than(limit, to_query(first, area, planned), edit tx) { return planned }
+    if has_more_than(limit, queries.build(first, area, planned), edit tx) { return planned }
   }
 
   // Every id is positive, but Postgres guesses that few are, and so it reads the tags just once.
@@ -190,83 +189,5 @@ fn index_range(last: [cursors.Key]) -> sql.Where<Searched>? {
     [("-project", :text(project)), ("-id", :int(id))] =>
       "(project collate ucs_basic, id) < ({project}, {id})"
     else => none
-  }
-}
-
-// ## The query
-
-fn to_query(rows: Rows, area: Filter, filter: Filter, order: [Sort] = []) -> Query {
-  from rows
-
-  limits = db_query.Limits { max_terms: 1_000, max_depth: 100 }
-  db_query.build("points", filter, order, name => table_for(rows, area, false, name), limits)
-}
-
-data Sortable is Row {
-  point: Searched,
-  surveyor_bytes: Text?,
-  project_bytes: Text,
-  name_bytes: Text,
-}
-
-// A filter compares text by its bytes, but a sort would go by the database's order.
-fn sortable(points: sql.Rows<Searched>) -> sql.Rows<Sortable> {
-  """
-    select *, surveyor collate ucs_basic as surveyor_bytes,
-      project collate ucs_basic as project_bytes, name collate ucs_basic as name_bytes
-    from {points}
-    """
-}
-
-// The field keeps its own collation, which Postgres needs in order to compare it with a tag.
-fn text_field(
-  name: sql.ColumnOf<Sortable>,
-  bytes: sql.ColumnOf<Sortable>,
-) -> db_query.FieldOf<Sortable> {
-  db_query.column(name, :text).compared_by(db_query.column(bytes, :text), unchanged)
-}
-
-fn unchanged(value: filters.Value) -> filters.Value { value }
-
-// Says what a filter may name.
-fn table_for(rows: Rows, area: Filter, is_for_client: Bool, name: Str) -> db_query.Table {
-  from rows
-  claim if succeeds and name == "points" { search.passes_same_pixels(result.rule, area) }
-
-  match name {
-    "points" => db_query.table(
-      sortable(rows.points),
-      fields: [
-        db_query.column("surveyor", :text, is_hidden: is_for_client and rows.scope is :mine),
-        db_query.column("id", :int),
-        db_query.column("latitude_e7", :int),
-        db_query.column("longitude_e7", :int),
-        text_field("project", "project_bytes"),
-        db_query.column("date", :date),
-        text_field("name", "name_bytes"),
-        db_query.column("world_x", :int, is_hidden: is_for_client),
-        db_query.column("world_y", :int, is_hidden: is_for_client),
-        db_query.column("surveyor_id", :text, is_hidden: is_for_client),
-        db_query.column("surveyor_bytes", :text, is_hidden: is_for_client),
-        db_query.column("first_tag", :text, is_hidden: is_for_client),
-        db_query.column("last_tag", :text, is_hidden: is_for_client),
-        db_query.column("id_if_tagged", :int, is_hidden: is_for_client),
-      ],
-      rule: area,
-      // A key can't be hidden, but a query that's only for checking a client's search is never run.
-      key: if is_for_client or rows.scope is :mine { ["id"] } else { ["surveyor_bytes", "id"] },
-      relations: [db_query.relation("tags", "id", "tags", "point_id")],
-    )
-    "tags" => db_query.table(
-      rows.tags,
-      fields: [
-        db_query.column("point_id", :int),
-        db_query.column("name", :text),
-        db_query.column("surveyor_id", :text, is_hidden: is_for_client),
-      ],
-      rule: filters.everything(),
-      key: ["point_id", "name"],
-    )
-    else => panic("no relation leads to another table")
   }
 }

@@ -7,13 +7,13 @@ import server/db { Page }
 import server/http { Request }
 import server/verbs { Verbs }
 import ./access { Surveyor }
+import ./areas
 import ./pages
 import ./paging { Paging }
 import ./parameters
 import ./points { Point, View }
-import ./projection { Latitude, Longitude, WorldPixel }
 import ./scopes { Scope }
-import ./tiles { Pair, Tile, Zoom }
+import ./tiles { Zoom }
 import ./turns
 
 pub fn add_routes(edit router: http.Router<Text>) {
@@ -46,7 +46,9 @@ fn list_tile(
   wanted: Paging,
 ) -> Page<Point> {
   // The search is limited to the tile that the path names.
-  claim before pages.read_page(_, _, _, area, _, _, _, _) { passes_just_tile(area, zoom, x, y) }
+  claim before pages.read_page(_, _, _, area, _, _, _, _) {
+    areas.passes_just_tile(area, zoom, x, y)
+  }
 
   // Its points are placed at that tile's zoom.
   claim before points.fill_in(_, _, _, _, level) { level == some(zoom) }
@@ -59,7 +61,7 @@ fn list_tile(
     search.to_filter()
   }
 
-  read_page(surveyor, is_in(tile), filter, search, wanted, zoom)
+  read_page(surveyor, areas.is_in(tile), filter, search, wanted, zoom)
 }
 
 fn read_page(
@@ -76,19 +78,6 @@ fn read_page(
   )
 }
 
-// The test that the database makes of each point's stored pixel.
-fn is_in(tile: Tile) -> Filter {
-  claim every pixel: WorldPixel { verdict(result, pixel) == some(tile.bounds().has(pixel)) }
-
-  bounds = tile.bounds()
-  :all_of([
-    filters.compare("world_x", :at_least, :int(bounds.west)),
-    filters.compare("world_x", :at_most, :int(bounds.east)),
-    filters.compare("world_y", :at_least, :int(bounds.north)),
-    filters.compare("world_y", :at_most, :int(bounds.south)),
-  ])
-}
-
 fn Search.to_filter(self) -> Filter {
   if @filter.is_blank() { filters.everything() } else { filters.parse(@filter) }
 }
@@ -97,38 +86,4 @@ fn Search.to_filter(self) -> Filter {
 // point's tags, where a join would read all of the surveyor's again for every tile on the screen.
 pub fn point_by_point(take filter: Filter) -> Filter {
   :any_of([filter, filters.compare("id", :less, :int(0))])
-}
-
-// ## Proofs
-
-// Whether a filter passes the row of a point that's stored with this pixel. It's none if that
-// depends on anything else.
-spec fn verdict(area: Filter, pixel: WorldPixel) -> Bool? {
-  filters.meaning(area, name => stored_value(pixel, name), (_, _) => none)
-}
-
-spec fn passes_just_tile(area: Filter, zoom: Zoom, x: Int, y: Int) -> Bool {
-  tiles.tile_at(zoom, x, y) is some(named)
-    and every pixel: WorldPixel { verdict(area, pixel) == some(named.bounds().has(pixel)) }
-}
-
-pub spec fn passes_same_pixels(first: Filter, second: Filter) -> Bool {
-  every pixel: WorldPixel { verdict(first, pixel) == verdict(second, pixel) }
-}
-
-spec fn stored_value(pixel: WorldPixel, name: filters.Name) -> filters.Value? {
-  if name.levels_up > 0 { return none }
-  match name.text {
-    "world_x" => :int(pixel.x)
-    "world_y" => :int(pixel.y)
-    else => none
-  }
-}
-
-// A point passes the filter of the tile that it's drawn in, and no other tile's.
-pub proof fn only_its_tile_finds_it(latitude: Latitude, longitude: Longitude, tile: Tile) {
-  claim verdict(is_in(tile), projection.project(latitude, longitude))
-    == some(tiles.place(latitude, longitude, tile.zoom).tile == Pair { x: tile.x, y: tile.y })
-
-  tiles.is_only_in_its_tile(latitude, longitude, tile)
 }
