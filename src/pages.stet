@@ -6,12 +6,14 @@ import server/db_query { Query }
 import ./access { Surveyor }
 import ./areas
 import ./cursors
+import ./indexes
 import ./planner
 import ./points { Found, Point }
 import ./queries
 import ./scopes { Scope }
 import ./search
 import ./search_rows { Rows, Searched }
+import ./sort_keys { SortKey }
 import ./tag_filters
 import ./tiles { Zoom }
 
@@ -32,15 +34,14 @@ pub fn read_page(
   var rows = search_rows.in_scope(reader, edit tx, scope)
   queries.check(rows, filter, sort)
 
-  order = (sort + tie_breakers(scope, sort)).map(by_own_field)
+  order = sort_keys.order_for(scope, sort)
   left = match wanted.after {
-    some(cursor) =>
-      Filter.all_of([filter, skip_seen(edit rows, cursors.keys_in(cursor, order), order)])
+    some(after) => Filter.all_of([filter, cursors.skip_seen(edit rows, order, after)])
     none => filter
   }
 
   var planned = if tag_filters.has_word_under_or(filter) {
-    plan_words(edit tx, edit rows, area, left, order[0], wanted.limit)
+    plan_words(edit tx, edit rows, area, left, order, wanted.limit)
   } else {
     plan_tags(edit tx, edit rows, area, left)
   }
@@ -50,7 +51,7 @@ pub fn read_page(
   query = queries.build(rows, area, planned, order)
   page = query.page_in<Found>(edit tx, PageRequest { limit: wanted.limit })
   items = points.fill_in(reader, edit tx, scope, page.items, zoom)
-  next = page.next.map(_ => cursors.next(order, field => value_of(items[items.size - 1], field)))
+  next = page.next.map(_ => cursors.next(order, items[items.size - 1]))
   Page { items, next }
 }
 
@@ -78,7 +79,7 @@ fn plan_words(
   edit rows: Rows,
   area: Filter,
   filter: Filter,
-  first_key: Sort,
+  order: [SortKey],
   limit: Int,
 ) -> Filter {
   planned = search.point_by_point(tag_filters.merged(filter))
@@ -86,10 +87,10 @@ fn plan_words(
   if not is_crowded(candidates, edit tx) { return planned }
 
   // In an index's order it stops once the page is full, so see whether that's soon.
-  if rows.scope is :mine and index_order(first_key) is some(order) {
+  if rows.scope is :mine and indexes.for_order(order) is some(index) {
     first = Rows {
       ..rows,
-      points: "select * from {candidates.rows<Searched>()} order by {order} limit 100000",
+      points: "select * from {candidates.rows<Searched>()} order by {index.order} limit 100000",
     }
 
     if has_more_than(limit, queries.build(first, area, planned), edit tx) { return planned }
@@ -107,87 +108,4 @@ data Numbered is Row { id: Int }
 
 fn has_more_than(count: Int, query: Query, edit tx: Tx) -> Bool {
   tx.one<Int>("select id from {query.rows<Numbered>()} offset {count} limit 1") is not none
-}
-
-// ## The order
-
-fn tie_breakers(scope: Scope, sort: [Sort]) -> List<Sort> {
-  match scope {
-    :mine => [Sort { path: ["id"], descending: sort.last()?.descending else false }]
-    :team => [Sort { path: ["surveyor"] }, Sort { path: ["id"] }]
-  }
-}
-
-// Names the field of a point's own row that the key goes by. For its tags, that has their least
-// value, or their greatest if it's descending.
-fn by_own_field(key: Sort) -> Sort {
-  field = match key.path {
-    ["surveyor"] => "surveyor_bytes"
-    ["tags", "name"] => if key.descending { "last_tag" } else { "first_tag" }
-    ["tags", "point_id"] => "id_if_tagged"
-    else => return key
-  }
-
-  Sort { ..key, path: [field] }
-}
-
-// Returns what a field that a search can be sorted by holds for this point.
-fn value_of(point: Point, field: Str) -> cursors.Value {
-  match field {
-    "surveyor_bytes" => :text(point.surveyor else panic("a team's point has its surveyor"))
-    "id" => :int(point.id)
-    "latitude_e7" => :int(point.latitude_e7)
-    "longitude_e7" => :int(point.longitude_e7)
-    "project" => :text(point.project)
-    "date" => :date(point.date)
-    "name" => :text(point.name)
-    "first_tag" => :text(point.tags.first() else return :null)
-    "last_tag" => :text(point.tags.last() else return :null)
-    "id_if_tagged" => if point.tags.is_empty() { :null } else { :int(point.id) }
-    else => panic("a sort by any other field is refused")
-  }
-}
-
-type IndexOrder {}
-
-// Returns the order of the index that has a surveyor's points by this key, if there's one.
-fn index_order(key: Sort) -> sql.Fragment<IndexOrder>? {
-  match key.path {
-    ["id"] => if key.descending { "id desc" } else { "id" }
-    ["date"] => if key.descending { "date desc, id desc" } else { "date, id" }
-    ["project"] => if key.descending {
-      "project collate ucs_basic desc, id desc"
-    } else {
-      "project collate ucs_basic, id"
-    }
-    else => none
-  }
-}
-
-// Leaves out the points up to the `last` one that was sent, by narrowing the rows or by the filter
-// that it returns. Where an index has the order, Postgres needn't read those that are left out.
-fn skip_seen(edit rows: Rows, last: [cursors.Key], order: [Sort]) -> Filter {
-  if index_range(last) is some(range) {
-    rows.points = rows.points.where(range)
-    return filters.everything()
-  }
-
-  later = cursors.points_after(last, order)
-  if index_order(order[0]) is none { return later }
-  :all_of([cursors.points_from(last[0], order[0]), later])
-}
-
-// Returns the condition for what follows `last`, if the whole order is an index's.
-fn index_range(last: [cursors.Key]) -> sql.Where<Searched>? {
-  match last.map(key => (key.sort, key.value)) {
-    [("id", :int(id))] => "id > {id}"
-    [("-id", :int(id))] => "id < {id}"
-    [("date", :date(date)), ("id", :int(id))] => "(date, id) > ({date}, {id})"
-    [("-date", :date(date)), ("-id", :int(id))] => "(date, id) < ({date}, {id})"
-    [("project", :text(project)), ("id", :int(id))] =>
-      "(project collate ucs_basic, id) > ({project}, {id})"
-    [("-project", :text(project)), ("-id", :int(id))] =>
-      "(project collate ucs_basic, id) < ({project}, {id})"
-    else => none
-  }
 }

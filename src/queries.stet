@@ -5,6 +5,7 @@ import server/db_query { FieldOf, Query, Table }
 import ./access { TeamTag }
 import ./areas
 import ./search_rows { Rows, Searched }
+import ./sort_keys { Column, SortKey }
 
 // ## What a client sent
 
@@ -14,13 +15,15 @@ pub fn check(rows: Rows, filter: Filter, sort: [Sort]) {
   _ = db_query.build("points", filter, sort, name => client_table_for(rows, name))
 }
 
+const client_columns: List<Column> = [:id, :latitude_e7, :longitude_e7, :project, :date, :name]
+
 // No query on these tables is ever run.
 fn client_table_for(rows: Rows, name: Str) -> Table {
   from rows
 
   match name {
     "points" => {
-      var fields = point_fields()
+      var fields = client_columns.map(field_for)
       if rows.scope is :team { fields.push(db_query.column("surveyor", :text)) }
       db_query.table(sortable(rows.points), fields, filters.everything(), relations: [to_tags()])
     }
@@ -32,11 +35,12 @@ fn client_table_for(rows: Rows, name: Str) -> Table {
 // ## What the server runs
 
 // Whatever the filter says, the query only finds points that are in `area`.
-pub fn build(rows: Rows, area: Filter, filter: Filter, order: [Sort] = []) -> Query {
+pub fn build(rows: Rows, area: Filter, filter: Filter, order: [SortKey] = []) -> Query {
   from rows
 
   limits = db_query.Limits { max_terms: 1_000, max_depth: 100 }
-  db_query.build("points", filter, order, name => table_for(rows, area, name), limits)
+  sort = order.map(key => Sort { path: [key.column.name], descending: key.is_descending })
+  db_query.build("points", filter, sort, name => table_for(rows, area, name), limits)
 }
 
 pub fn table_for(rows: Rows, area: Filter, name: Str) -> Table {
@@ -46,15 +50,11 @@ pub fn table_for(rows: Rows, area: Filter, name: Str) -> Table {
   match name {
     "points" => db_query.table(
       sortable(rows.points),
-      fields: point_fields() + [
+      fields: Column.all.map(field_for) + [
         db_query.column("surveyor", :text),
         db_query.column("surveyor_id", :text),
         db_query.column("world_x", :int),
         db_query.column("world_y", :int),
-        db_query.column("surveyor_bytes", :text),
-        db_query.column("first_tag", :text),
-        db_query.column("last_tag", :text),
-        db_query.column("id_if_tagged", :int),
       ],
       rule: area,
       key: if rows.scope is :mine { ["id"] } else { ["surveyor_bytes", "id"] },
@@ -83,15 +83,20 @@ fn sortable(points: sql.Rows<Searched>) -> sql.Rows<Sortable> {
     """
 }
 
-fn point_fields() -> List<FieldOf<Sortable>> {
-  [
-    db_query.column("id", :int),
-    db_query.column("latitude_e7", :int),
-    db_query.column("longitude_e7", :int),
-    text_field("project", "project_bytes"),
-    db_query.column("date", :date),
-    text_field("name", "name_bytes"),
-  ]
+// Each field has its column's name.
+fn field_for(column: Column) -> FieldOf<Sortable> {
+  match column {
+    :id => db_query.column("id", :int)
+    :latitude_e7 => db_query.column("latitude_e7", :int)
+    :longitude_e7 => db_query.column("longitude_e7", :int)
+    :project => text_field("project", "project_bytes")
+    :date => db_query.column("date", :date)
+    :name => text_field("name", "name_bytes")
+    :surveyor_bytes => db_query.column("surveyor_bytes", :text)
+    :first_tag => db_query.column("first_tag", :text)
+    :last_tag => db_query.column("last_tag", :text)
+    :id_if_tagged => db_query.column("id_if_tagged", :int)
+  }
 }
 
 // The field keeps its own collation, which Postgres needs in order to compare it with a tag.
