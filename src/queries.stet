@@ -6,6 +6,7 @@ import ./access { TeamTag }
 import ./areas
 import ./search_rows { Rows, Searched }
 import ./sort_keys { Column, SortKey }
+import ./tag_filters
 
 // ## What a client sent
 
@@ -40,7 +41,8 @@ pub fn build(rows: Rows, area: Filter, filter: Filter, order: [SortKey] = []) ->
 
   limits = db_query.Limits { max_terms: 1_000, max_depth: 100 }
   sort = order.map(key => Sort { path: [key.column.name], descending: key.is_descending })
-  db_query.build("points", filter, sort, name => table_for(rows, area, name), limits)
+  test = if rows.scope is :team { tag_filters.with_own_tags(filter) } else { filter }
+  db_query.build("points", test, sort, name => table_for(rows, area, name), limits)
 }
 
 pub fn table_for(rows: Rows, area: Filter, name: Str) -> Table {

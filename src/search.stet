@@ -1,4 +1,4 @@
-// Searching a surveyor's points, on the whole map or in one tile, with a filter such as
+// The routes that search points, on the whole map or in one tile, with a filter such as
 //
 //     project = "Thames" and date >= 2027-01-01 and tags.name = "bridge"
 import error
@@ -33,7 +33,7 @@ fn list_points(
   wanted: Paging,
 ) -> Page<Point> {
   parameters.allow_only(request, ["filter", "sort", "limit", "after", "scope", "zoom"])
-  read_page(surveyor, filters.everything(), search.to_filter(), search, wanted, view.zoom)
+  search.run(surveyor, filters.everything(), wanted, view.zoom)
 }
 
 fn list_tile(
@@ -55,35 +55,14 @@ fn list_tile(
 
   parameters.allow_only(request, ["filter", "sort", "limit", "after", "scope"])
   tile = error.found(tiles.tile_at(zoom, x, y))
-  filter = if search.scope is :mine {
-    point_by_point(search.to_filter())
-  } else {
-    search.to_filter()
-  }
-
-  read_page(surveyor, areas.is_in(tile), filter, search, wanted, zoom)
+  search.run(surveyor, areas.is_in(tile), wanted, zoom)
 }
 
-fn read_page(
-  reader: Surveyor,
-  area: Filter,
-  filter: Filter,
-  search: Search,
-  wanted: Paging,
-  zoom: Zoom?,
-) -> Page<Point> {
-  sort = filters.parse_sort(search.sort)
+// A filter or a sort that can't be read is refused without waiting for a turn.
+fn Search.run(self, reader: Surveyor, area: Filter, wanted: Paging, zoom: Zoom?) -> Page<Point> {
+  filter = if @filter.is_blank() { filters.everything() } else { filters.parse(@filter) }
+  sort = filters.parse_sort(@sort)
   turns.in_turn(
-    tx => pages.read_page(reader, edit tx, search.scope, area, filter, sort, wanted.page(), zoom)
+    tx => pages.read_page(reader, edit tx, @scope, area, filter, sort, wanted.page(), zoom)
   )
-}
-
-fn Search.to_filter(self) -> Filter {
-  if @filter.is_blank() { filters.everything() } else { filters.parse(@filter) }
-}
-
-// Passes the same points, since no id is negative. But under an `or`, Postgres may look up each
-// point's tags, where a join would read all of the surveyor's again for every tile on the screen.
-pub fn point_by_point(take filter: Filter) -> Filter {
-  :any_of([filter, filters.compare("id", :less, :int(0))])
 }
