@@ -1,5 +1,6 @@
 // The indexes that have a surveyor's points in an order that a search can ask for.
 import sql
+import ./collations { by_filter_bytes }
 import ./search_rows { Searched }
 import ./sort_keys { SortKey, Value }
 
@@ -33,9 +34,9 @@ pub fn for_order(order: [SortKey], last: [Value] = []) -> Index? {
       },
     }
     :project => Index {
-      order: "project collate ucs_basic {direction}, id {direction}",
+      order: "project {by_filter_bytes} {direction}, id {direction}",
       after_last: if is_whole and last is [:text(project), :int(id)] {
-        "(project collate ucs_basic, id) {beyond} ({project}, {id})"
+        "(project {by_filter_bytes}, id) {beyond} ({project}, {id})"
       } else {
         none
       },

@@ -4,6 +4,7 @@ import sql { Row }
 import server/db_query { FieldOf, Query, Table }
 import ./access { TeamTag }
 import ./areas
+import ./collations { by_filter_bytes }
 import ./search_rows { Rows, Searched }
 import ./sort_keys { Column, SortKey }
 import ./tag_filters
@@ -79,8 +80,8 @@ data Sortable is Row {
 // A filter compares text by its bytes, but a sort would go by the database's order.
 fn sortable(points: sql.Rows<Searched>) -> sql.Rows<Sortable> {
   """
-    select *, surveyor collate ucs_basic as surveyor_bytes,
-      project collate ucs_basic as project_bytes, name collate ucs_basic as name_bytes
+    select *, surveyor {by_filter_bytes} as surveyor_bytes,
+      project {by_filter_bytes} as project_bytes, name {by_filter_bytes} as name_bytes
     from {points}
     """
 }

@@ -2,6 +2,7 @@
 import sql
 import server/db { Tx }
 import ./access { Surveyor, TeamPoint }
+import ./collations { by_filter_bytes }
 
 // `team` has the points that are shared with the caller, as well as their own.
 pub type Scope = mine | team
@@ -25,7 +26,7 @@ pub fn points_of(reader: Surveyor, owners: [Text], projects: [Text]) -> sql.Rows
   // The test of the project leaves nothing out. It lets Postgres use an index to skip other points.
   access.team_points(reader).where("""
     surveyor_id = any({owners})
-      and (surveyor_id = {reader.id} or project collate ucs_basic = any({projects})
+      and (surveyor_id = {reader.id} or project {by_filter_bytes} = any({projects})
         or {projects.size > max_listed})
     """)
 }

@@ -2,6 +2,7 @@
 import sql { Row }
 import server/db { Tx }
 import ./access { Surveyor, TeamPoint, TeamTag }
+import ./collations { by_bytes }
 import ./scopes { Given, Scope }
 
 // A point, with all that it can be sorted by. Its first and last tags have to be collated by bytes.
@@ -37,7 +38,7 @@ fn own_rows(surveyor: Surveyor) -> Rows {
       select point.*, tags.*, null::text as surveyor
       from {access.own_points(surveyor)} point
         left join (
-          select min(name collate "C") as first_tag, max(name collate "C") as last_tag,
+          select min(name {by_bytes}) as first_tag, max(name {by_bytes}) as last_tag,
             point_id as id_if_tagged
           from {access.own_tags(surveyor)} group by point_id) tags on id_if_tagged = point.id
       """,
@@ -55,7 +56,7 @@ fn team_rows(reader: Surveyor, given: Given) -> Rows {
         ->> point.surveyor_id as surveyor
     from {scopes.points_of(reader, owners, given.projects)} point
       left join lateral (
-        select min(tag.name collate "C") as first_tag, max(tag.name collate "C") as last_tag,
+        select min(tag.name {by_bytes}) as first_tag, max(tag.name {by_bytes}) as last_tag,
           min(tag.point_id) as id_if_tagged
         from {access.team_tags(reader)} tag
         where tag.surveyor_id = point.surveyor_id and tag.point_id = point.id) tags on true

@@ -10,6 +10,7 @@ import server/row_ids
 import server/verbs { Verbs }
 import ./access { Surveyor }
 import ./accounts
+import ./collations { by_bytes }
 import ./paging { Paging }
 import ./parameters
 import ./points { ProjectName }
@@ -103,8 +104,8 @@ fn end_share(surveyor: Surveyor, edit tx: Tx, share: ShareKey) {
 fn list_shares(surveyor: Surveyor, edit tx: Tx, request: Request, wanted: Paging) -> Page<Share> {
   parameters.allow_only(request, ["limit", "after"])
   shares: sql.Rows<Share> = """
-    select giver.name collate "C" as giver, reader.name collate "C" as reader,
-      project collate "C" as project
+    select giver.name {by_bytes} as giver, reader.name {by_bytes} as reader,
+      project {by_bytes} as project
     from {access.own_shares(surveyor)}
       join {access.names()} giver on giver.id = giver_id
       join {access.names()} reader on reader.id = reader_id

@@ -7,6 +7,7 @@ import server/db { Page, PageRequest, Tx }
 import server/http { Request }
 import server/verbs { Verbs }
 import ./access { Surveyor }
+import ./collations { by_bytes }
 import ./paging { Paging }
 import ./parameters
 import ./planner
@@ -92,9 +93,9 @@ fn first_tags(
 ) -> sql.Rows<TagCount> {
   """
     with block as materialized (select * from {blocks} shared),
-      own as not materialized (select name collate "C" as name from {access.own_tags(reader)}),
+      own as not materialized (select name {by_bytes} as name from {access.own_tags(reader)}),
       given as not materialized (
-        select surveyor_id, point_id, name collate "C" as name from {access.team_tags(reader)}),
+        select surveyor_id, point_id, name {by_bytes} as name from {access.team_tags(reader)}),
       sampled as (
         select name from own
         union all
