@@ -159,6 +159,9 @@ pub Migrations is db.Schema {
     // statement. That's in hours so that summer time can't shorten it. As with the tags, an index
     // that began with the surveyor could be taken for the wrong lookup. An older build wouldn't
     // look at these keys, and would save a retry again.
+    //
+    // Nothing reads `saved_at`, or updates it when a free key is used again. Dropping it isn't
+    // worth a migration.
     db.step(
       "create_save_key",
       """

@@ -52,8 +52,7 @@ pub fn remember(surveyor: Surveyor, edit tx: Tx, save: KeyedSave, point_id: Int)
     insert into {access.own_keys(surveyor)} (key_hash, point_hash, point_id)
     values ({save.key_hash}, {save.point_hash}, {point_id})
     on conflict (key_hash, surveyor_id) do update
-    set point_hash = excluded.point_hash, point_id = excluded.point_id, saved_at = now(),
-      free_at = null
+    set point_hash = excluded.point_hash, point_id = excluded.point_id, free_at = null
     where save_key.free_at <= now()
     """)
 }
