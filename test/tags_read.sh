@@ -2,46 +2,18 @@
 # Counts the tags that Postgres reads for one request, which doesn't depend on the machine's speed.
 # A request that reads them all several times over, or looks up every point's, would get 504 on a
 # million points.
-set -e -o pipefail
-
-sql() { psql -qAt -v ON_ERROR_STOP=1 "$DATABASE_URL" -c "$1"; }
-start() {
-  "$PROGRAM" &>> server.log &
-  server=$!
-  for _ in $(seq 1200); do curl -fs "$URL/healthz" > /dev/null && return; sleep 0.05; done
-  exit 1
-}
-
-# A connection may keep its counts to itself until it closes.
-stop() {
-  kill $server
-  wait $server
-  server=
-  until [ "$(sql "select count(*) from pg_stat_activity where datname = current_database()")" = 1 ]; do
-    sleep 0.05
-  done
-}
-
-join() {
-  curl -fsS "$URL/join" --json "{\"name\": \"$1\", \"password\": \"a long password\"}" |
-    sed 's/.*"token":"\([^"]*\)".*/Authorization: Bearer \1/'
-}
-
-trap '[ -z "$server" ] || kill $server; wait' EXIT
-start
-ann=$(join ann)
-bo=$(join bo)
-curl -fsS -o /dev/null -H "$ann" "$URL/shares" --json '{"project": "Thames", "with": "bo"}'
-stop
+source "$(dirname "$0")/helpers.sh"
+start_server
+join ann bo
+share ann Thames bo
+stop_server
 
 # This is a quarter of a million points, so Postgres gets a quarter of its usual memory.
 points=250000
 tags=$((3 * points))
+sql "alter database $(sql 'select quote_ident(current_database())') set work_mem = '1MB'"
+add_points ann 1 $points "'Thames'" "date '2027-01-01' + n / 10000" "'point ' || n"
 sql "
-  alter database $(sql 'select quote_ident(current_database())') set work_mem = '1MB';
-  insert into point (surveyor_id, id, latitude_e7, longitude_e7, world_x, world_y, project, date, name)
-  select id, n, 0, 0, 2 ^ 31, 2 ^ 31, 'Thames', date '2027-01-01' + n / 10000, 'point ' || n
-  from st_member, generate_series(1, $points) n where name = 'ann';
   insert into tag select surveyor_id, id, 'kind ' || kind || ' value ' || id % 100
   from point, generate_series(1, 3) kind;
   analyze point, tag"
@@ -53,14 +25,14 @@ counts() {
     from pg_stat_user_tables where relname = 'tag'"
 }
 
-# check PERCENT CALLER PATH [CURL'S OPTIONS] expects it to read at most that much of the tags, and
-# to look up those of under half of the points.
+# reads_at_most PERCENT CALLER PATH [CURL'S OPTIONS] expects it to read no more of the tags than
+# that, and to look up those of under half of the points.
 failures=0
-check() {
+reads_at_most() {
   read -r old_reads old_lookups < <(counts)
-  start
-  curl -fsS -o /dev/null -H "${!2}" "$URL$3" "${@:4}"
-  stop
+  start_server
+  check 200 "${@:2}"
+  stop_server
   read -r reads lookups < <(counts)
   percent=$((100 * (reads - old_reads) / tags))
   if ((percent > $1 || lookups - old_lookups > points / 2)); then
@@ -69,7 +41,7 @@ check() {
   fi
 }
 
-search() { check "$1" "$2" "$3" -G --data-urlencode "filter=$4"; }
+search() { reads_at_most "$1" "$2" "$3" -G --data-urlencode "filter=$4"; }
 anywhere() { echo "name contains '$1' or project contains '$1' or tags.name contains '$1'"; }
 
 # However many words there are, and however they're written, they share one pass.
@@ -93,11 +65,12 @@ search 10 ann /points "date = 2027-01-08 and ($(anywhere bridge) or $(anywhere w
 search 10 bo '/points?scope=team' "date = 2027-01-08 and ($(anywhere bridge) or $(anywhere wall))"
 
 # Any page of a team's tags makes one pass too, whether it has few of the names or all that are left.
-start
-next=$(curl -fsS -H "$bo" "$URL/tags?scope=team&limit=150" | sed 's/.*"next":"\([^"]*\)".*/\1/')
-stop
+start_server
+check 200 bo '/tags?scope=team&limit=150'
+next=$(field next)
+stop_server
 for limit in 1 10 1000; do
-  for after in '' "$next"; do check 120 bo "/tags?scope=team&limit=$limit&after=$after"; done
+  for after in '' "$next"; do reads_at_most 120 bo "/tags?scope=team&limit=$limit&after=$after"; done
 done
 
 [ $failures = 0 ]
