@@ -99,7 +99,8 @@ fn plan_tags(edit tx: Tx, edit rows: Rows, area: Filter, filter: Filter) -> Filt
 }
 
 // This is for a search box's filter. Postgres guesses that a third of all tags contain any word,
-// which would be too many to hash. So it looks up each point's tags, however many it has to try.
+// which would be too many to hash. So it looks up each point's tags, which is only quicker if it
+// doesn't have to try many points.
 fn plan_words(
   edit tx: Tx,
   edit rows: Rows,
