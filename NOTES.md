@@ -42,13 +42,10 @@ Accounts:
 - The join code is checked before anything else in a sign-up, so its 403 is the same for any name or
   password. It's never in a reply or the log. Without JOIN_CODE, `join_code` is ignored.
 - Guesses at the join code aren't limited.
-- A password has at least 8 characters. A token lasts 30 days, and a surveyor has at most 20.
 
 Points and retries:
 - Each surveyor's ids count up from 1, and are never used again.
 - A point's tags come back sorted, with repeats removed.
-- A surveyor may keep 1,000,000 points. One more gets 409 `too_many_points`, until they delete some.
-- Saves may be slower for up to a minute in a first upload, until Postgres has sampled the table.
 - Two points are the same if they'd be saved with the same values. So spacing, the order of fields,
   the order or repeats of tags, and a default that's left out make no difference to a retry.
 - A retry is answered even at the quota, and uses up no id. A save that's refused uses up no key.
@@ -62,10 +59,6 @@ Searches:
   with no tags sorts as the largest.
 - `contains`, `starts_with` and `like` ignore the case of A to Z, and of no other letters. `=` is exact.
 - An empty `scope` gets 400.
-- A search may have 500 comparisons and sort keys together, or 499 in a tile's fetch in `mine`.
-- A search, a tile's fetch or a list of tags gets 504 after 10 s. Of those together, each copy of the
-  server runs four at once for one surveyor, and 13 in all, which is three fewer than its connections
-  to the database (SQL_POOL). Any more wait for up to 5 s, and then get 429 `busy`.
 
 Shares:
 - A share covers only its giver's points, even if others have a project of the same name.
